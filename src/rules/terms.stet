@@ -1,0 +1,42 @@
+// The words that the rules, the journal and the command share.
+pub module
+
+import unicode
+
+// What an account, a series, a holder, a notice or a seed is called. Names are compared exactly, so
+// one can't have a stray space at either end that would make it a second name.
+pub type Name = Text
+  where is_name(it), "can't be empty, begin or end with a space, or have control characters"
+
+pub fn is_name(text: Str) -> Bool {
+  not text.is_empty()
+    and unicode.trim(text).size == text.size
+    and not text.chars.any(char => char.is_unsafe_to_print())
+}
+
+pub type Contracts = Int where it >= 1, "has to be at least 1"
+pub type ShortInterest = Int where it >= 0, "can't be negative"
+
+// The contracts that each account is short in one series.
+pub type Shorts = Map<Name, ShortInterest>
+
+// The contracts of one notice that fell to each account.
+pub type Shares = Map<Name, Contracts>
+
+pub type Canceller = holder | desk
+
+// How a notice ended.
+pub type Ending = assigned(Shares) | cancelled(Canceller)
+
+// Why a change wasn't made.
+pub type Refusal =
+  | too_much_interest
+  | id_in_use
+  | exceeds_remaining(remaining: Int)
+  | unknown_notice
+  | already_assigned
+  | already_cancelled
+  | shares_dont_fit
+
+expect is_name("XYZ   270115C00050000") and is_name("Zoë")
+expect not is_name(each("", " A1", "A1 ", "A1\u{a0}", "A\n1", "A\u{1b}[0m"))
