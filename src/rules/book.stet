@@ -61,6 +61,10 @@ pub fn Book.assigned_to(self, account: Name) -> Int { @assigned.get(account) els
 pub fn Book.unassigned(self, account: Name) -> Int { @short_of(account) - @assigned_to(account) }
 pub fn Book.has(self, id: Name) -> Bool { @pending.has(id) or @settled.has(id) }
 
+pub spec fn Book.size_of(self, id: Name) -> Contracts? {
+  @pending.get(id) else @settled.get(id)?.contracts
+}
+
 // Sets short interest aside for a new notice.
 pub fn Book.record(edit self, id: Name, contracts: Contracts) fails Refusal {
   claim succeeds == (not (old self).has(id) and contracts <= old @remaining)

@@ -23,6 +23,11 @@ pub type Shorts = Map<Name, ShortInterest>
 // The contracts of one notice that fell to each account.
 pub type Shares = Map<Name, Contracts>
 
+// The day's open short interest, by series.
+pub type Positions = Map<Name, Shorts>
+
+pub data Notice { id: Name, series: Name, holder: Name, contracts: Contracts }
+
 pub type Canceller = holder | desk
 
 // How a notice ended.
@@ -30,13 +35,23 @@ pub type Ending = assigned(Shares) | cancelled(Canceller)
 
 // Why a change wasn't made.
 pub type Refusal =
+  | not_open
+  | already_open
+  | past_cutoff
+  | closed
   | too_much_interest
+  | unknown_series
   | id_in_use
   | exceeds_remaining(remaining: Int)
   | unknown_notice
   | already_assigned
   | already_cancelled
   | shares_dont_fit
+  | nothing_waiting
+  | lot_not_drawn
+  | no_lot
+  | not_in_lot
+  | notices_pending
 
 expect is_name("XYZ   270115C00050000") and is_name("Zoë")
 expect not is_name(each("", " A1", "A1 ", "A1\u{a0}", "A\n1", "A\u{1b}[0m"))

@@ -1,0 +1,177 @@
+// A clearing day. It changes only by events, so replaying them rebuilds it exactly.
+pub module
+
+import ./book { Book, continues }
+import ./terms { Canceller, Ending, Name, Notice, Positions, Refusal, Shares }
+
+pub type Event =
+  | open(Positions)
+  | record(Notice)
+  | cancel(id: Name, Canceller)
+  | publish(seed: Name)  // takes the waiting notices into a new lot
+  | assign(id: Name, Shares)
+  | end_lot
+  | cut_off
+  | close
+
+pub type Phase = not_open | open | past_cutoff | closed
+
+// Lots count from 1. A notice belongs to the first one that's published after it's recorded.
+pub data Entry { notice: Notice, lot: Int }
+
+pub type Day {
+  pub readonly phase: Phase = :not_open,
+  pub readonly books: Map<Name, Book> = Map(),     // by series
+  pub readonly entries: Map<Name, Entry> = Map(),  // by notice, in order of arrival
+  pub readonly seeds: List<Name> = [],             // one for each lot
+  pub readonly waiting: List<Name> = [],           // the notices that came after the last seed
+  pub readonly undrawn: List<Name>? = none,        // the last lot's notices, until it's drawn
+}
+  claim if @phase is :not_open { @books.is_empty() and @entries.is_empty() }
+  // Each notice is in its series' book for its full size, and no book has any other.
+  claim every id, entry in @entries {
+    @books.get(entry.notice.series) is some(book) and book.size_of(id) == entry.notice.contracts
+  }
+  claim every series, book in @books {
+    every id: Name {
+      if book.has(id) { @entries.get(id)?.notice.series == series }
+    }
+  }
+  // By the end of the day, every notice is assigned or cancelled.
+  claim if @phase is :closed {
+    every _, book in @books { book.pending.is_empty() }
+  }
+  // No notice is forgotten, no ending or position is changed, and a closed day stays closed.
+  claim every method {
+    every id, entry in old @entries { @entries.get(id) == entry }
+  }
+  claim every method {
+    every series, before in old @books {
+      @books.get(series) is some(after) and continues(before, after)
+    }
+  }
+  claim every method {
+    if old @phase is :closed { @phase is :closed }
+  }
+  // A refusal changes nothing.
+  claim every method {
+    if fails { identical(self, old self) }
+  }
+
+pub fn Day.new() -> Day { Day {} }
+
+pub fn Day.apply(edit self, take event: Event) fails Refusal {
+  match take event {
+    :open(positions) => @open(positions)
+    :record(notice) => @record(notice)
+    :cancel(id, canceller) => @cancel(id, canceller)
+    :publish(seed) => @publish(seed)
+    :assign(id, shares) => @assign(id, shares)
+    :end_lot => @end_lot()
+    :cut_off => @cut_off()
+    :close => @close()
+  }
+}
+
+// Returns none if the notice is pending or unknown.
+pub fn Day.ending_of(self, id: Name) -> read Ending? {
+  entry = try @entries.get(id)
+  (try @books[entry.notice.series].settled.get(id)).ending
+}
+
+pub fn Day.is_pending(self, id: Name) -> Bool {
+  @entries.get(id) is some(entry) and @books[entry.notice.series].pending.has(id)
+}
+
+fn Day.open(edit self, take positions: Positions) {
+  claim if succeeds {
+    every series: Name { @books.get(series)?.shorts == (old positions).get(series) }
+  }
+
+  if @phase is not :not_open { fail Refusal.already_open }
+  var books = Map<Name, Book>()
+  for series, shorts in positions { books[series] = Book.new(shorts) }
+  @books = books
+  @phase = :open
+}
+
+fn Day.record(edit self, take notice: Notice) {
+  claim succeeds
+    == old (@phase is :open
+      and not @entries.has(notice.id)
+      and @books.get(notice.series) is some(book)
+      and notice.contracts <= book.remaining)
+  claim if succeeds { @entries.get(old notice.id)?.notice == old notice }
+
+  @check_before_cutoff()
+  if @entries.has(notice.id) { fail Refusal.id_in_use }
+  edit book = @books.get(notice.series) else fail Refusal.unknown_series
+  book.record(notice.id, notice.contracts)
+  @waiting.push(notice.id)
+  @entries[notice.id] = Entry { notice, lot: @seeds.size + 1 }
+}
+
+fn Day.cancel(edit self, id: Name, canceller: Canceller) {
+  claim if succeeds and canceller is :holder { @phase is :open }
+
+  match canceller {
+    :holder => @check_before_cutoff()
+    :desk => @check_under_way()
+  }
+
+  entry = @entries.get(id) else fail Refusal.unknown_notice
+  @books[entry.notice.series].settle(id, :cancelled(canceller))
+}
+
+fn Day.publish(edit self, take seed: Name) {
+  @check_under_way()
+  if @undrawn is not none { fail Refusal.lot_not_drawn }
+  if not @waiting.any(id => @is_pending(id)) { fail Refusal.nothing_waiting }
+  @seeds.push(seed)
+  @undrawn = replace(edit @waiting, [])
+}
+
+fn Day.assign(edit self, id: Name, take shares: Shares) {
+  // A notice is assigned only under a seed that has been published.
+  claim if succeeds {
+    @entries.get(id) is some(entry) and entry.lot == (old @seeds).size
+  }
+
+  if @undrawn is none { fail Refusal.no_lot }
+  entry = @entries.get(id) else fail Refusal.unknown_notice
+  if entry.lot != @seeds.size { fail Refusal.not_in_lot }
+  @books[entry.notice.series].settle(id, :assigned(shares))
+}
+
+fn Day.end_lot(edit self) {
+  ids = @undrawn else fail Refusal.no_lot
+  if ids.any(id => @is_pending(id)) { fail Refusal.notices_pending }
+  @undrawn = none
+}
+
+fn Day.cut_off(edit self) {
+  @check_before_cutoff()
+  @phase = :past_cutoff
+}
+
+fn Day.close(edit self) {
+  claim if succeeds { @phase is :closed }
+
+  @check_under_way()
+  if @undrawn is not none { fail Refusal.lot_not_drawn }
+  if @books.any((_, book) => not book.pending.is_empty()) { fail Refusal.notices_pending }
+  @phase = :closed
+}
+
+fn Day.check_under_way(self) {
+  match @phase {
+    :not_open => fail Refusal.not_open
+    :open | :past_cutoff => {}
+    :closed => fail Refusal.closed
+  }
+}
+
+fn Day.check_before_cutoff(self) {
+  @check_under_way()
+  if @phase is :past_cutoff { fail Refusal.past_cutoff }
+}
