@@ -1,0 +1,82 @@
+// Keeps a day in a folder, as a write-ahead log of its events. The log is the audit trail, so it's
+// never replaced by a checkpoint.
+pub module
+
+import bytes { Bytes }
+import error
+import io
+import rules/day { Day, Event }
+import rules/terms { Refusal }
+import server/wal
+
+const log_name = "journal"
+
+// All the events of one change are in one record, so a crash keeps all of them or none.
+data Record { events: List<Event> }
+
+Record is Bytes { is_saved = true }
+
+// A day, and the events that have been applied to it but aren't saved yet.
+pub type Change { pub readonly day: Day, events: List<Event> = [] }
+
+pub fn Change.apply(edit self, take event: Event) fails Refusal {
+  @day.apply(event)
+  @events.push(event)
+}
+
+// Like `update`, but makes the folder and the journal if they're missing.
+pub fn create<E>(folder: Path, work: fn(edit Change) fails E) -> Day {
+  io.make_folders(folder)
+  replay_and_append(folder, work)
+}
+
+// Replays the day and lets `work` change it. Once this returns, everything in the resulting day is
+// on disk, so it's safe to report. If `work` fails, nothing is saved. Other runs wait their turn.
+pub fn update<E>(folder: Path, work: fn(edit Change) fails E) -> Day {
+  check_exists(folder)
+  replay_and_append(folder, work)
+}
+
+// This opens the log as a writer does, which syncs any record that a killed run left unsynced.
+// Otherwise a report could show an assignment that a power failure then takes back.
+pub fn load(folder: Path) -> Day fails error.Error | io.Error | Refusal {
+  update(folder, (edit _change) => {})
+}
+
+// Opening a log creates it, which a mistyped folder name mustn't do.
+fn check_exists(folder: Path) {
+  if not io.exists("{folder}/{log_name}.0") and not io.exists("{folder}/{log_name}.1") {
+    fail Refusal.not_open
+  }
+}
+
+fn replay_and_append<E>(folder: Path, work: fn(edit Change) fails E) -> Day {
+  _lock = io.lock("{folder}/")
+  var day = Day.new()
+  var log = wal.open_blocking(folder, log_name, record => replay(edit day, record))
+  if not log.repair() {
+    fail error.other("the disk has no room to recover the journal")
+  }
+
+  var change = Change { day }
+  work(edit change)
+  if not change.events.is_empty() {
+    log.append(bytes.encode(Record { events: take change.events }))
+
+    // The log takes damage to its last record for a torn write, and drops that record. With an
+    // empty one behind it, damage to a change that was reported is an error instead.
+    log.append(bytes.encode(Record { events: [] }))
+  }
+
+  take change.day
+}
+
+// The rules check each event again, so a journal that breaks them can't be opened.
+fn replay(edit day: Day, saved: [u8]) -> Bool {
+  record = bytes.try_decode<Record>(saved) else return false
+  for event in take record.events {
+    day.apply(event) catch _ { return false }
+  }
+
+  true
+}

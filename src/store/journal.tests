@@ -1,0 +1,60 @@
+import system { FakeDisk }
+import rules/terms { Contracts, Name, Notice }
+
+with Fs, Disk, FileInfo, FileControl = FakeDisk.new()
+
+fn open_day() {
+  _ = create("day", (edit change) => {
+    change.apply(:open(Map.of_pairs([("S", Map.of_pairs([("A", 5)]))])))
+  })
+}
+
+fn notice(id: Name, contracts: Contracts) -> Event {
+  :record(Notice { id, series: "S", holder: "the holder", contracts })
+}
+
+test "a change survives a power failure, and replays as the same day" {
+  open_day()
+  changed = update("day", (edit change) => {
+    change.apply(notice("N1", 2))
+    change.apply(:publish("seed"))
+  })
+
+  Disk.restart(each(0..10))
+  expect load("day") == changed and changed.undrawn == ["N1"]
+}
+
+test "a change that fails saves none of its events" {
+  open_day()
+  expect update("day", (edit change) => {
+    change.apply(notice("N1", 2))
+    change.apply(notice("N2", 4))
+  }) fails Refusal.exceeds_remaining(3)
+
+  expect load("day").entries.is_empty()
+}
+
+test "a folder that has no day is left alone" {
+  expect load("typo") fails Refusal.not_open
+  expect not io.exists("typo")
+}
+
+test "damage to the latest change is an error, and doesn't undo it" {
+  open_day()
+  _ = update("day", (edit change) => change.apply(notice("N1", 2)))
+  edit file = Fs.files["day/journal.0"]
+  at = file.find_bytes("the holder") else panic("the notice was saved")
+  file[at] = 'T'
+  expect load("day") fails error.Error { cause: :damaged, .. }
+}
+
+test "a record that can't be read, or that breaks the rules, is damage" {
+  open_day()
+  append_raw(each(copy "junk".bytes, bytes.encode(Record { events: [notice("N1", 6)] })))
+  expect load("day") fails error.Error { cause: :damaged, .. }
+}
+
+fn append_raw(record: [u8]) {
+  var log = wal.open_blocking("day", log_name, _ => true)
+  log.append(record)
+}
