@@ -8,4 +8,6 @@ folder src/store trusted
 
 // All that this program may access. If its code needs more, stet check says what to add.
 limits src/main.stet
+  may edit $1
   may read args
+  only src/store/ may use files except files.read

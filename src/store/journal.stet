@@ -20,7 +20,7 @@ Record is Bytes { is_saved = true }
 pub type Change { pub readonly day: Day, events: List<Event> = [] }
 
 pub fn Change.apply(edit self, take event: Event) fails Refusal {
-  @day.apply(event)
+  @day.apply(copy event)
   @events.push(event)
 }
 

@@ -1,0 +1,48 @@
+// Reads the CSV files that the desk is given.
+import csv
+import io
+import rules/terms { Name, Positions, ShortInterest }
+
+pub data BadInput { message: Text }
+
+data Position { series: Name, account: Name, contracts: ShortInterest }
+
+Position is csv.Csv
+
+// Reads standard input if there's no path.
+pub fn read_text(path: Path?) -> Text {
+  contents = io.reader_or_stdin(path).read_all() catch e { fail BadInput { message: "{e}" } }
+  contents.into_text() else fail BadInput { message: "the input isn't UTF-8" }
+}
+
+pub fn parse_positions(text: Str) -> Positions {
+  var positions: Positions = Map()
+  for (line, row) in parse_rows<Position>(text) {
+    edit shorts = positions.get_or_insert(row.series, Map())
+    if shorts.has(row.account) {
+      fail BadInput { message: "line {line}: {row.account} is listed twice in {row.series}" }
+    }
+
+    shorts[row.account] = row.contracts
+  }
+
+  // A day can't be opened twice, so an export that came out empty mustn't open it.
+  if positions.is_empty() {
+    fail BadInput { message: "there are no positions in the input" }
+  }
+
+  positions
+}
+
+// Returns each row with its line number.
+fn parse_rows<T: csv.Csv + Owned>(text: Str) -> List<(Int, T)> {
+  var rows = List<(Int, T)>()
+  {
+    var reader = csv.named_reader(text, ',')
+    while reader.next() { rows.push((reader.line, reader.decode<T>())) }
+  } catch e {
+    fail BadInput { message: "{e}" }
+  }
+
+  rows
+}

@@ -1,0 +1,25 @@
+const header = "series,account,contracts\n"
+
+test "columns are found by name, and a spreadsheet's quotes and line ends are read" {
+  expect parse_positions("\u{feff}contracts,account,series\r\n5,\"Lee, Ann\",S\r\n0,B,S\r\n")
+    == Map.of_pairs([("S", Map.of_pairs([("Lee, Ann", 5), ("B", 0)]))])
+}
+
+test "a bad row is reported by its line" {
+  row = each("S,A,1", "S,B,-1", "S,B,1.5", "S,B,", "S,B", "S, B,1", ",B,1", "S,\"B,1", "S,B,1,2")
+  _ = parse_positions("{header}S,A,1\n{row}\n") catch bad {
+    expect bad.message.contains("line 3")
+    return
+  }
+
+  panic("{row} was accepted")
+}
+
+expect parse_positions(each("", header, "series,account\nS,A\n")) fails BadInput { .. }
+
+test "damaged input is read or refused, without a panic" (position: u16, new_byte: u8?) {
+  var input = copy "{header}S,A,10\n\"S\",B,2\r\n".bytes
+  at = Int(position) % input.size
+  if new_byte is some(byte) { input[at] = byte } else { input.truncate(at) }
+  _ = parse_positions(input.utf8_lossy()) catch _ {}
+}

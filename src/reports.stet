@@ -1,0 +1,65 @@
+// Words what the command prints. Lists are CSV, with names exactly as they were given.
+import csv
+import rules/day { Day, Entry }
+import rules/terms { Refusal }
+
+fn new_table(columns: [Text]) -> csv.Writer {
+  var writer = csv.Writer.for_programs(',', line_ending: :lf)
+  writer.write_row(columns)
+  writer
+}
+
+pub fn notices(day: Day) -> Text {
+  var writer = new_table(["notice", "series", "holder", "contracts", "state"])
+  for id, entry in day.entries {
+    notice = entry.notice
+    writer.write_row([id, notice.series, notice.holder, "{notice.contracts}", state(day, entry)])
+  }
+
+  writer.take_text()
+}
+
+fn state(day: Day, entry: Entry) -> Text {
+  match day.ending_of(entry.notice.id) {
+    some(:assigned(_)) => "assigned in lot {entry.lot}"
+    some(:cancelled(:holder)) => "cancelled by holder"
+    some(:cancelled(:desk)) => "cancelled by desk"
+    none => if entry.lot <= day.seeds.size { "pending in lot {entry.lot}" } else { "waiting" }
+  }
+}
+
+pub fn series(day: Day) -> Text {
+  var writer = new_table(["series", "short_interest", "assigned", "pending", "remaining"])
+  for name in day.books.keys().sorted() {
+    book = day.books[name]
+    writer.write_row([
+      name,
+      "{book.shorts.values().sum()}",
+      "{book.assigned.values().sum()}",
+      "{book.pending.values().sum()}",
+      "{book.remaining}",
+    ])
+  }
+
+  writer.take_text()
+}
+
+pub table explain(refusal: Refusal) -> Text {
+  :not_open                => "no day has been opened in this folder"
+  :already_open            => "this folder's day was opened with other positions"
+  :past_cutoff             => "the cutoff has passed"
+  :closed                  => "the day is closed"
+  :too_much_interest       => "a series' short interest adds up to more than {Int.max_value()}"
+  :unknown_series          => "the series isn't among the day's positions"
+  :id_in_use               => "an earlier notice has that id"
+  :exceeds_remaining(left) => "the notice exceeds the series' remaining short interest of {left}"
+  :unknown_notice          => "there's no notice with that id"
+  :already_assigned        => "the notice has been assigned"
+  :already_cancelled       => "the notice has been cancelled"
+  :shares_dont_fit         => "the assignments don't match the notice or the accounts' short interest"
+  :nothing_waiting         => "no notices are waiting for a lot"
+  :lot_not_drawn           => "the published lot has to be drawn first"
+  :no_lot                  => "a seed has to be published first"
+  :not_in_lot              => "the notice isn't in the published lot"
+  :notices_pending         => "some notices are neither assigned nor cancelled"
+}
