@@ -4,10 +4,11 @@ import error
 import io
 import system
 import rules/day { Event }
+import rules/lot
 import rules/terms { Contracts, Name, Notice, Refusal }
 import store/journal
 import ./inputs
-import ./reports
+import ./reports { Filter }
 
 // Records a clearing day's exercise notices, and assigns them to short positions by random lot.
 data Ledger {
@@ -18,6 +19,14 @@ data Ledger {
 type Command =
   | open(positions: cli.FileOrDash)  // start the day from a CSV of series,account,contracts
   | record(id: Name, series: Name, holder: Name, contracts: Contracts)  // record a notice
+  | withdraw(id: Name)  // cancel a notice at its holder's request, before the cutoff
+  | cancel(id: Name)  // cancel a notice on the desk's own authority
+  | publish(seed: Name)  // take the waiting notices into a lot, and fix its seed
+  | draw  // assign the published lot, and print each account's list
+  | cutoff  // stop taking notices and withdrawals
+  | close  // end the day, once every notice is assigned or cancelled
+  | status  // show the day's phase, and each lot's seed
+  | assignments(Filter)  // list each account's assignments
   | notices  // list the notices, and where each stands
   | series  // list each series' totals
 
@@ -33,6 +42,17 @@ fn run(folder: Path, command: Command) -> Text {
     }
     :record(id, series, holder, contracts) =>
       submit(folder, :record(Notice { id, series, holder, contracts }), "recorded {id}")
+    :withdraw(id) => submit(folder, :cancel(id, :holder), "cancelled {id}")
+    :cancel(id) => submit(folder, :cancel(id, :desk), "cancelled {id}")
+    :publish(seed) => {
+      day = journal.update(folder, (edit change) => change.apply(:publish(seed)))
+      "published lot {day.seeds.size} with seed {seed}\n"
+    }
+    :draw => draw(folder)
+    :cutoff => submit(folder, :cut_off, "the cutoff has passed")
+    :close => submit(folder, :close, "the day is closed")
+    :status => reports.status(journal.load(folder))
+    :assignments(filter) => reports.assignments(journal.load(folder), filter)
     :notices => reports.notices(journal.load(folder))
     :series => reports.series(journal.load(folder))
   }
@@ -41,6 +61,16 @@ fn run(folder: Path, command: Command) -> Text {
 fn submit(folder: Path, event: Event, confirmation: Str) -> Text {
   _ = journal.update(folder, (edit change) => change.apply(event))
   "{confirmation}\n"
+}
+
+fn draw(folder: Path) -> Text {
+  day = journal.update(folder, (edit change) => {
+    for event in lot.draw(change.day) {
+      change.apply(event) catch e { panic("the draw broke a rule: {e}") }
+    }
+  })
+
+  reports.assignments(day, Filter { lot: day.seeds.size })
 }
 
 const exit_refused: u8 = 1

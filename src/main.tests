@@ -62,3 +62,65 @@ test "bad arguments and bad files exit with 2, and open nothing" with scenarios 
     expect_refusal("notices", "no day has been opened in this folder")
   })
 }
+
+test "a whole day, in two lots" with scenarios {
+  with_day(["record N1 CALL Ann 20", "record N2 PUT Bob 5", "record N3 CALL Cy 7"], () => {
+    expect_refusal("draw", "a seed has to be published first")
+    expect output_of("publish first") == "published lot 1 with seed first\n"
+    expect output_of("withdraw N3") == "cancelled N3\n"
+    _ = output_of("record N4 CALL Di 80")
+    expect output_of("status") == """
+      the day is open, with 3 of 4 notices pending
+      lot 1 is published, with seed first
+
+      """
+    expect output_of("draw") == """
+      account,series,notice,lot,contracts
+      A,CALL,N1,1,15
+      A,PUT,N2,1,5
+      B,CALL,N1,1,4
+      C,CALL,N1,1,1
+
+      """
+    expect_refusal("withdraw N1", "the notice has been assigned")
+    expect output_of("cutoff") == "the cutoff has passed\n"
+    expect_refusal("withdraw N4", "the cutoff has passed")
+    expect_refusal("close", "some notices are neither assigned nor cancelled")
+
+    _ = output_of("publish second")
+    second = output_of("draw")
+    expect output_of("assignments --lot 2") == second
+    expect output_of("close") == "the day is closed\n"
+
+    // The whole series was exercised, so B has had all of its 30.
+    expect output_of("assignments --account B") == """
+      account,series,notice,lot,contracts
+      B,CALL,N1,1,4
+      B,CALL,N4,2,26
+
+      """
+    expect output_of("notices") == """
+      notice,series,holder,contracts,state
+      N1,CALL,Ann,20,assigned in lot 1
+      N2,PUT,Bob,5,assigned in lot 1
+      N3,CALL,Cy,7,cancelled by holder
+      N4,CALL,Di,80,assigned in lot 2
+
+      """
+    expect output_of("status") == """
+      the day is closed, with 0 of 4 notices pending
+      lot 1 is drawn, with seed first
+      lot 2 is drawn, with seed second
+
+      """
+  })
+}
+
+test "a lot whose notices were all cancelled assigns nothing" with scenarios {
+  with_day(["record N1 PUT H 1", "record N2 PUT H 1", "publish s", "cutoff", "cancel N1"], () => {
+    expect output_of("notices").ends_with("1,cancelled by desk\nN2,PUT,H,1,pending in lot 1\n")
+    _ = output_of("cancel N2")
+    expect output_of("draw") == "account,series,notice,lot,contracts\n"
+    _ = output_of("close")
+  })
+}

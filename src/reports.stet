@@ -1,12 +1,64 @@
 // Words what the command prints. Lists are CSV, with names exactly as they were given.
+import cli
 import csv
 import rules/day { Day, Entry }
-import rules/terms { Refusal }
+import rules/terms { Name, Refusal }
 
 fn new_table(columns: [Text]) -> csv.Writer {
   var writer = csv.Writer.for_programs(',', line_ending: :lf)
   writer.write_row(columns)
   writer
+}
+
+pub data Filter {
+  account: Name? = none,  // only this account's
+  lot: Int? = none,       // only this lot's
+}
+
+pub Filter is cli.Cli
+
+data Assignment { account: Str, series: Str, entry: read Entry, contracts: Int }
+
+// The rows are sorted by account and then by series, and after that keep the notices' order.
+pub fn assignments(day: Day, filter: Filter) -> Text {
+  var rows = List<Assignment>()
+  for id, entry in day.entries {
+    if filter.lot is some(lot) and entry.lot != lot { continue }
+    some(:assigned(shares)) = day.ending_of(id) else continue
+    for account, contracts in shares {
+      if filter.account is some(wanted) and account != wanted { continue }
+      rows.push(Assignment { account, series: entry.notice.series, entry, contracts })
+    }
+  }
+
+  rows.sort_by(row => (row.account, row.series))
+  var writer = new_table(["account", "series", "notice", "lot", "contracts"])
+  for row in rows {
+    entry = row.entry
+    writer.write_row([row.account, row.series, entry.notice.id, "{entry.lot}", "{row.contracts}"])
+  }
+
+  writer.take_text()
+}
+
+pub fn status(day: Day) -> Text {
+  phase = match day.phase {
+    :not_open => "not open"
+    :open => "open"
+    :past_cutoff => "past its cutoff"
+    :closed => "closed"
+  }
+
+  pending = day.entries.count((id, _) => day.is_pending(id))
+  var text = "the day is {phase}, with {pending} of {day.entries.size.with_noun("notice", "notices")} pending\n"
+  for index, seed in day.seeds {
+    is_drawn = index + 1 < day.seeds.size or day.undrawn is none
+    text.add(
+      "lot {index + 1} is {if is_drawn { "drawn" } else { "published" }}, with seed {seed}\n"
+    )
+  }
+
+  text
 }
 
 pub fn notices(day: Day) -> Text {

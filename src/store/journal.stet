@@ -60,6 +60,9 @@ fn replay_and_append<E>(folder: Path, work: fn(edit Change) fails E) -> Day {
 
   var change = Change { day }
   work(edit change)
+
+  // A crash during `create` can leave a journal with nothing in it.
+  if change.day.phase is :not_open { fail Refusal.not_open }
   if not change.events.is_empty() {
     log.append(bytes.encode(Record { events: take change.events }))
 
