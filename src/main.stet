@@ -22,7 +22,7 @@ type Command =
   | withdraw(id: Name)  // cancel a notice at its holder's request, before the cutoff
   | cancel(id: Name)  // cancel a notice on the desk's own authority
   | publish(seed: Name)  // take the waiting notices into a lot, and fix its seed
-  | draw  // assign the published lot, and print each account's list
+  | draw(lot: Int)  // assign a published lot, and print each account's list
   | cutoff  // stop taking notices and withdrawals
   | close  // end the day, once every notice is assigned or cancelled
   | status  // show the day's phase, and each lot's seed
@@ -48,7 +48,7 @@ fn run(folder: Path, command: Command) -> Text {
       day = journal.update(folder, (edit change) => change.apply(:publish(seed)))
       "published lot {day.seeds.size} with seed {seed}\n"
     }
-    :draw => draw(folder)
+    :draw(number) => draw(folder, number)
     :cutoff => submit(folder, :cut_off, "the cutoff has passed")
     :close => submit(folder, :close, "the day is closed")
     :status => reports.status(journal.load(folder))
@@ -63,14 +63,17 @@ fn submit(folder: Path, event: Event, confirmation: Str) -> Text {
   "{confirmation}\n"
 }
 
-fn draw(folder: Path) -> Text {
+// A lot is named by its number, so that running this again prints the same lot and draws no other.
+fn draw(folder: Path, number: Int) -> Text {
   day = journal.update(folder, (edit change) => {
+    if not 1 <= number <= change.day.seeds.size { fail Refusal.no_lot }
+    if change.day.is_drawn(number) { return }
     for event in lot.draw(change.day) {
       change.apply(event) catch e { panic("the draw broke a rule: {e}") }
     }
   })
 
-  reports.assignments(day, Filter { lot: day.seeds.size })
+  reports.assignments(day, Filter { lot: number })
 }
 
 const exit_refused: u8 = 1

@@ -1,5 +1,5 @@
 // These tests run the real main on a simulated machine.
-import server/scenarios { CommandResult, run_command }
+import server/scenarios { CommandResult, check_all_or_nothing, check_concurrent, run_command }
 
 const positions = "series,account,contracts\nCALL,A,60\nCALL,B,30\nCALL,C,10\nPUT,A,5\n"
 
@@ -65,7 +65,7 @@ test "bad arguments and bad files exit with 2, and open nothing" with scenarios 
 
 test "a whole day, in two lots" with scenarios {
   with_day(["record N1 CALL Ann 20", "record N2 PUT Bob 5", "record N3 CALL Cy 7"], () => {
-    expect_refusal("draw", "a seed has to be published first")
+    expect_refusal("draw 1", "that lot hasn't been published")
     expect output_of("publish first") == "published lot 1 with seed first\n"
     expect output_of("withdraw N3") == "cancelled N3\n"
     _ = output_of("record N4 CALL Di 80")
@@ -74,7 +74,7 @@ test "a whole day, in two lots" with scenarios {
       lot 1 is published, with seed first
 
       """
-    expect output_of("draw") == """
+    expect output_of("draw 1") == """
       account,series,notice,lot,contracts
       A,CALL,N1,1,15
       A,PUT,N2,1,5
@@ -88,7 +88,7 @@ test "a whole day, in two lots" with scenarios {
     expect_refusal("close", "some notices are neither assigned nor cancelled")
 
     _ = output_of("publish second")
-    second = output_of("draw")
+    second = output_of("draw 2")
     expect output_of("assignments --lot 2") == second
     expect output_of("close") == "the day is closed\n"
 
@@ -120,7 +120,82 @@ test "a lot whose notices were all cancelled assigns nothing" with scenarios {
   with_day(["record N1 PUT H 1", "record N2 PUT H 1", "publish s", "cutoff", "cancel N1"], () => {
     expect output_of("notices").ends_with("1,cancelled by desk\nN2,PUT,H,1,pending in lot 1\n")
     _ = output_of("cancel N2")
-    expect output_of("draw") == "account,series,notice,lot,contracts\n"
+    expect output_of("draw 1") == "account,series,notice,lot,contracts\n"
     _ = output_of("close")
   })
+}
+
+const reads: List<Text> = ["day status", "day notices", "day assignments", "day series"]
+
+// Each command that writes, with the commands that have to come before it.
+table Write | command: Str         | earlier: Str {
+  record    | "record N2 CALL H 9" | "record N1 CALL H 20"
+  withdraw  | "withdraw N1"        | "record N1 CALL H 20;publish s"
+  cancel    | "cancel N1"          | "record N1 CALL H 20;cutoff"
+  publish   | "publish s"          | "record N1 CALL H 20"
+  draw      | "draw 1"             | "record N1 CALL H 20;record N2 PUT H 2;publish s"
+  cutoff    | "cutoff"             | "record N1 CALL H 20"
+  close     | "close"              | "record N1 CALL H 20;publish s;draw 1"
+}
+
+test "a command that's run again prints the same, and changes nothing" with scenarios {
+  write = each(Write.all)
+  with_day(write.earlier.split(';').list(), () => {
+    first = output_of(write.command)
+    state = reads.map(command => run_command(command))
+    expect output_of(write.command) == first
+    _ = output_of("open positions.csv")
+    expect reads.map(command => run_command(command)) == state
+  })
+}
+
+test "what only looks like a repeat is refused" with scenarios {
+  with_day(["record N1 CALL H 20", "record N2 CALL H 1", "withdraw N2", "publish s"], () => {
+    expect_refusal("record N1 CALL H 21", "an earlier notice has that id")
+    expect_refusal("record N2 CALL H 1", "an earlier notice has that id")
+    expect_refusal("publish t", "the published lot has to be drawn first")
+    for other in [positions.replace("60", "61"), "{positions}NEW,A,1\n"] {
+      expect run_command("day open -", input: other).stderr.contains("with other positions")
+    }
+  })
+}
+
+test "whatever fails, a command is done in full or not at all" with scenarios {
+  set_time_limit(120s)
+  write = each(Write.all)
+  with_day(write.earlier.split(';').list(), () => {
+    check_all_or_nothing("day {write.command}", reads: reads)
+  })
+}
+
+test "whatever fails, a day is opened in full or not at all" with scenarios {
+  with_files(() => check_all_or_nothing("day open positions.csv", reads: reads))
+}
+
+test "two commands at once act as if one ran after the other" with scenarios {
+  set_time_limit(120s)
+
+  // The two notices can't both fit, and N1 can't be both drawn and withdrawn.
+  (first, second) = each(
+    ("record N2 CALL H 50", "record N3 CALL H 50"),
+    ("draw 1", "withdraw N1"),
+    ("withdraw N1", "draw 1"),
+    ("draw 1", "draw 1"),
+    ("draw 1", "assignments"),
+    ("cutoff", "withdraw N1"),
+  )
+  with_day(["record N1 CALL H 20", "publish s"], () => {
+    check_concurrent("day {first}", "day {second}", reads: reads)
+  })
+}
+
+test "of two different openings at once, one wins" with scenarios {
+  with_files(
+    () => check_concurrent(
+      "day open positions.csv",
+      "day open -",
+      reads: reads,
+      second_input: "series,account,contracts\nS,A,1\n",
+    )
+  )
 }

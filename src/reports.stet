@@ -52,9 +52,8 @@ pub fn status(day: Day) -> Text {
   pending = day.entries.count((id, _) => day.is_pending(id))
   var text = "the day is {phase}, with {pending} of {day.entries.size.with_noun("notice", "notices")} pending\n"
   for index, seed in day.seeds {
-    is_drawn = index + 1 < day.seeds.size or day.undrawn is none
     text.add(
-      "lot {index + 1} is {if is_drawn { "drawn" } else { "published" }}, with seed {seed}\n"
+      "lot {index + 1} is {if day.is_drawn(index + 1) { "drawn" } else { "published" }}, with seed {seed}\n"
     )
   }
 
@@ -111,7 +110,7 @@ pub table explain(refusal: Refusal) -> Text {
   :shares_dont_fit         => "the assignments don't match the notice or the accounts' short interest"
   :nothing_waiting         => "no notices are waiting for a lot"
   :lot_not_drawn           => "the published lot has to be drawn first"
-  :no_lot                  => "a seed has to be published first"
+  :no_lot                  => "that lot hasn't been published"
   :not_in_lot              => "the notice isn't in the published lot"
   :notices_pending         => "some notices are neither assigned nor cancelled"
 }

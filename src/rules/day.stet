@@ -83,6 +83,29 @@ pub fn Day.is_pending(self, id: Name) -> Bool {
   @entries.get(id) is some(entry) and @books[entry.notice.series].pending.has(id)
 }
 
+pub fn Day.is_drawn(self, lot: Int) -> Bool {
+  1 <= lot < @seeds.size or (1 <= lot == @seeds.size and @undrawn is none)
+}
+
+// Whether the day already shows what this event asks for. After a crash, the desk can't tell
+// whether a command was saved, so it has to be able to ask again.
+pub fn Day.is_repeat(self, event: Event) -> Bool {
+  match event {
+    :open(positions) => @phase is not :not_open
+      and positions.size == @books.size
+      and @books.all((series, book) => positions.get(series) == book.shorts)
+    // A cancelled notice isn't a repeat, or its holder would think that it was exercised again.
+    :record(notice) => @entries.get(notice.id)?.notice == notice and not @is_cancelled(notice.id)
+    :cancel(id, _) => @is_cancelled(id)
+    :publish(seed) => @undrawn is not none and @seeds.last() == seed
+    :assign(_, _) | :end_lot => false
+    :cut_off => @phase is :past_cutoff | :closed
+    :close => @phase is :closed
+  }
+}
+
+fn Day.is_cancelled(self, id: Name) -> Bool { @ending_of(id) is some(:cancelled(_)) }
+
 fn Day.open(edit self, take positions: Positions) {
   claim if succeeds {
     every series: Name { @books.get(series)?.shorts == (old positions).get(series) }

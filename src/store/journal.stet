@@ -11,6 +11,10 @@ import server/wal
 
 const log_name = "journal"
 
+// Opening a log that's missing or half made starts a new one, which only `create` may do. So this
+// file is saved once the log has been made, and before anything is written to it.
+const marker_name = "started"
+
 // All the events of one change are in one record, so a crash keeps all of them or none.
 data Record { events: List<Event> }
 
@@ -19,7 +23,9 @@ Record is Bytes { is_saved = true }
 // A day, and the events that have been applied to it but aren't saved yet.
 pub type Change { pub readonly day: Day, events: List<Event> = [] }
 
+// A repeat of an earlier event succeeds, and changes nothing.
 pub fn Change.apply(edit self, take event: Event) fails Refusal {
+  if @day.is_repeat(event) { return }
   @day.apply(copy event)
   @events.push(event)
 }
@@ -27,7 +33,10 @@ pub fn Change.apply(edit self, take event: Event) fails Refusal {
 // Like `update`, but makes the folder and the journal if they're missing.
 pub fn create<E>(folder: Path, work: fn(edit Change) fails E) -> Day {
   io.make_folders(folder)
-  replay_and_append(folder, work)
+  replay_and_append(folder, (edit change) => {
+    work(edit change)
+    io.save("{folder}/{marker_name}", "This folder holds a clearing day's journal.\n")
+  })
 }
 
 // Replays the day and lets `work` change it. Once this returns, everything in the resulting day is
@@ -43,11 +52,8 @@ pub fn load(folder: Path) -> Day fails error.Error | io.Error | Refusal {
   update(folder, (edit _change) => {})
 }
 
-// Opening a log creates it, which a mistyped folder name mustn't do.
 fn check_exists(folder: Path) {
-  if not io.exists("{folder}/{log_name}.0") and not io.exists("{folder}/{log_name}.1") {
-    fail Refusal.not_open
-  }
+  if not io.exists("{folder}/{marker_name}") { fail Refusal.not_open }
 }
 
 fn replay_and_append<E>(folder: Path, work: fn(edit Change) fails E) -> Day {
