@@ -1,13 +1,15 @@
 // Reads the CSV files that the desk is given.
 import csv
 import io
-import rules/terms { Name, Positions, ShortInterest }
+import rules/terms { Contracts, Name, Notice, Positions, ShortInterest }
 
 pub data BadInput { message: Text }
 
-data Position { series: Name, account: Name, contracts: ShortInterest }
+data PositionRow { series: Name, account: Name, contracts: ShortInterest }
+data NoticeRow { notice: Name, series: Name, holder: Name, contracts: Contracts }
 
-Position is csv.Csv
+PositionRow is csv.Csv
+NoticeRow is csv.Csv
 
 // Reads standard input if there's no path.
 pub fn read_text(path: Path?) -> Text {
@@ -17,7 +19,7 @@ pub fn read_text(path: Path?) -> Text {
 
 pub fn parse_positions(text: Str) -> Positions {
   var positions: Positions = Map()
-  for (line, row) in parse_rows<Position>(text) {
+  for (line, row) in parse_rows<PositionRow>(text) {
     edit shorts = positions.get_or_insert(row.series, Map())
     if shorts.has(row.account) {
       fail BadInput { message: "line {line}: {row.account} is listed twice in {row.series}" }
@@ -32,6 +34,12 @@ pub fn parse_positions(text: Str) -> Positions {
   }
 
   positions
+}
+
+pub fn parse_notices(text: Str) -> List<Notice> {
+  parse_rows<NoticeRow>(text).map(((_, row)) => {
+    Notice { id: row.notice, series: row.series, holder: row.holder, contracts: row.contracts }
+  })
 }
 
 // Returns each row with its line number.

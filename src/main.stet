@@ -8,7 +8,7 @@ import rules/lot
 import rules/terms { Contracts, Name, Notice, Refusal }
 import store/journal
 import ./inputs
-import ./reports { Filter }
+import ./reports { Filter, Receipt }
 
 // Records a clearing day's exercise notices, and assigns them to short positions by random lot.
 data Ledger {
@@ -19,6 +19,7 @@ data Ledger {
 type Command =
   | open(positions: cli.FileOrDash)  // start the day from a CSV of series,account,contracts
   | record(id: Name, series: Name, holder: Name, contracts: Contracts)  // record a notice
+  | record_all(notices: cli.FileOrDash)  // record a CSV of notice,series,holder,contracts
   | withdraw(id: Name)  // cancel a notice at its holder's request, before the cutoff
   | cancel(id: Name)  // cancel a notice on the desk's own authority
   | publish(seed: Name)  // take the waiting notices into a lot, and fix its seed
@@ -32,9 +33,10 @@ type Command =
 
 Ledger is cli.Cli { folder as "DAY", command as "COMMAND" }
 
-// Returns what to print.
-fn run(folder: Path, command: Command) -> Text {
-  match command {
+data Outcome { output: Text, exit_code: u8 = 0 }
+
+fn run(folder: Path, command: Command) -> Outcome {
+  output = match command {
     :open(file) => {
       positions = inputs.parse_positions(inputs.read_text(file.path()))
       day = journal.create(folder, (edit change) => change.apply(:open(positions)))
@@ -42,6 +44,8 @@ fn run(folder: Path, command: Command) -> Text {
     }
     :record(id, series, holder, contracts) =>
       submit(folder, :record(Notice { id, series, holder, contracts }), "recorded {id}")
+    :record_all(file) =>
+      return record_all(folder, inputs.parse_notices(inputs.read_text(file.path())))
     :withdraw(id) => submit(folder, :cancel(id, :holder), "cancelled {id}")
     :cancel(id) => submit(folder, :cancel(id, :desk), "cancelled {id}")
     :publish(seed) => {
@@ -56,11 +60,32 @@ fn run(folder: Path, command: Command) -> Text {
     :notices => reports.notices(journal.load(folder))
     :series => reports.series(journal.load(folder))
   }
+
+  Outcome { output }
 }
 
 fn submit(folder: Path, event: Event, confirmation: Str) -> Text {
   _ = journal.update(folder, (edit change) => change.apply(event))
   "{confirmation}\n"
+}
+
+// Each notice is judged in turn, as `record` would judge it, and those that pass are saved
+// together.
+fn record_all(folder: Path, notices: [Notice]) -> Outcome {
+  var receipts = List<Receipt>()
+  _ = journal.update(folder, (edit change) => {
+    for notice in notices {
+      var receipt = Receipt { id: notice.id }
+      change.apply(:record(notice)) catch refusal { receipt.refusal = refusal }
+      receipts.push(receipt)
+    }
+  })
+
+  all_passed = receipts.all(receipt => receipt.refusal is none)
+  Outcome {
+    output: reports.receipts(receipts),
+    exit_code: if all_passed { 0 } else { exit_refused },
+  }
 }
 
 // A lot is named by its number, so that running this again prints the same lot and draws no other.
@@ -86,7 +111,7 @@ fn stop(exit_code: u8, message: Str) -> u8 {
 
 fn main() -> u8 {
   ledger = cli.read<Ledger>("ledger") catch e { return cli.report(e) }
-  output = run(ledger.folder.path(), ledger.command) catch e {
+  outcome = run(ledger.folder.path(), ledger.command) catch e {
     return match e {
       Refusal(refusal) => stop(exit_refused, "refused: {reports.explain(refusal)}")
       inputs.BadInput(bad) => stop(exit_bad_input, bad.message)
@@ -95,9 +120,9 @@ fn main() -> u8 {
     }
   }
 
-  io.write_stdout(output) catch e {
+  io.write_stdout(outcome.output) catch e {
     return io.report(exit_io_failed, "ledger: the command was done, but its output was lost: {e}")
   }
 
-  0
+  outcome.exit_code
 }

@@ -3,8 +3,15 @@ import server/scenarios { CommandResult, check_all_or_nothing, check_concurrent,
 
 const positions = "series,account,contracts\nCALL,A,60\nCALL,B,30\nCALL,C,10\nPUT,A,5\n"
 
+const notices = "notice,series,holder,contracts\nM1,CALL,H,50\nM2,PUT,H,4\n"
+
 fn with_files(scene: fn()) {
-  scenarios.run(main, autostart: false, files: [("positions.csv", positions)], scene)
+  scenarios.run(
+    main,
+    autostart: false,
+    files: [("positions.csv", positions), ("notices.csv", notices)],
+    scene,
+  )
 }
 
 // Opens the day in the folder "day", and runs these commands before the scene.
@@ -60,6 +67,26 @@ test "bad arguments and bad files exit with 2, and open nothing" with scenarios 
     }
 
     expect_refusal("notices", "no day has been opened in this folder")
+  })
+}
+
+test "a file's notices are judged one by one, unless the file is malformed" with scenarios {
+  with_day([], () => {
+    expect run_command("day record-all -", input: "{notices}M3,PUT,H,0\n").exit_code == 2
+    expect output_of("notices") == "notice,series,holder,contracts,state\n"
+
+    ran = run_command("day record-all -", input: "{notices}M3,PUT,H,2\nM1,PUT,H,1\nM4,PUT,H,1\n")
+    expect ran.exit_code == 1
+    expect ran.stdout == """
+      notice,result,reason
+      M1,recorded,
+      M2,recorded,
+      M3,refused,the notice exceeds the series' remaining short interest of 1
+      M1,refused,an earlier notice has that id
+      M4,recorded,
+
+      """
+    expect output_of("series").ends_with("CALL,100,0,50,50\nPUT,5,0,5,0\n")
   })
 }
 
@@ -128,14 +155,15 @@ test "a lot whose notices were all cancelled assigns nothing" with scenarios {
 const reads: List<Text> = ["day status", "day notices", "day assignments", "day series"]
 
 // Each command that writes, with the commands that have to come before it.
-table Write | command: Str         | earlier: Str {
-  record    | "record N2 CALL H 9" | "record N1 CALL H 20"
-  withdraw  | "withdraw N1"        | "record N1 CALL H 20;publish s"
-  cancel    | "cancel N1"          | "record N1 CALL H 20;cutoff"
-  publish   | "publish s"          | "record N1 CALL H 20"
-  draw      | "draw 1"             | "record N1 CALL H 20;record N2 PUT H 2;publish s"
-  cutoff    | "cutoff"             | "record N1 CALL H 20"
-  close     | "close"              | "record N1 CALL H 20;publish s;draw 1"
+table Write  | command: Str             | earlier: Str {
+  record     | "record N2 CALL H 9"     | "record N1 CALL H 20"
+  record_all | "record-all notices.csv" | "record N1 CALL H 20"
+  withdraw   | "withdraw N1"            | "record N1 CALL H 20;publish s"
+  cancel     | "cancel N1"              | "record N1 CALL H 20;cutoff"
+  publish    | "publish s"              | "record N1 CALL H 20"
+  draw       | "draw 1"                 | "record N1 CALL H 20;record N2 PUT H 2;publish s"
+  cutoff     | "cutoff"                 | "record N1 CALL H 20"
+  close      | "close"                  | "record N1 CALL H 20;publish s;draw 1"
 }
 
 test "a command that's run again prints the same, and changes nothing" with scenarios {
@@ -178,6 +206,7 @@ test "two commands at once act as if one ran after the other" with scenarios {
   // The two notices can't both fit, and N1 can't be both drawn and withdrawn.
   (first, second) = each(
     ("record N2 CALL H 50", "record N3 CALL H 50"),
+    ("record-all notices.csv", "record N3 CALL H 50"),
     ("draw 1", "withdraw N1"),
     ("withdraw N1", "draw 1"),
     ("draw 1", "draw 1"),

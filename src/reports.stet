@@ -10,6 +10,20 @@ fn new_table(columns: [Text]) -> csv.Writer {
   writer
 }
 
+pub data Receipt { id: Name, refusal: Refusal? = none }
+
+pub fn receipts(all: [Receipt]) -> Text {
+  var writer = new_table(["notice", "result", "reason"])
+  for receipt in all {
+    match receipt.refusal {
+      some(refusal) => writer.write_row([receipt.id, "refused", explain(refusal)])
+      none => writer.write_row([receipt.id, "recorded", ""])
+    }
+  }
+
+  writer.take_text()
+}
+
 pub data Filter {
   account: Name? = none,  // only this account's
   lot: Int? = none,       // only this lot's
