@@ -26,6 +26,7 @@ type Command =
   | draw(lot: Int)  // assign a published lot, and print each account's list
   | cutoff  // stop taking notices and withdrawals
   | close  // end the day, once every notice is assigned or cancelled
+  | verify  // draw every lot again from its seed, and compare it with the journal
   | status  // show the day's phase, and each lot's seed
   | assignments(Filter)  // list each account's assignments
   | notices  // list the notices, and where each stands
@@ -55,6 +56,7 @@ fn run(folder: Path, command: Command) -> Outcome {
     :draw(number) => draw(folder, number)
     :cutoff => submit(folder, :cut_off, "the cutoff has passed")
     :close => submit(folder, :close, "the day is closed")
+    :verify => return verify(folder)
     :status => reports.status(journal.load(folder))
     :assignments(filter) => reports.assignments(journal.load(folder), filter)
     :notices => reports.notices(journal.load(folder))
@@ -101,9 +103,25 @@ fn draw(folder: Path, number: Int) -> Text {
   reports.assignments(day, Filter { lot: number })
 }
 
+fn verify(folder: Path) -> Outcome {
+  var outcome = Outcome { output: "" }
+  journal.audit(folder, (day, events) => match lot.check_draw(day, events) {
+    :no_draw => {}
+    :same => outcome.output.add("lot {day.seeds.size} matches its seed\n")
+    :different => {
+      outcome.output.add("lot {day.seeds.size} DOESN'T match its seed\n")
+      outcome.exit_code = exit_audit_failed
+    }
+  })
+
+  if outcome.output.is_empty() { outcome.output = "no lot has been drawn\n" }
+  outcome
+}
+
 const exit_refused: u8 = 1
 const exit_bad_input: u8 = 2
 const exit_io_failed: u8 = 3
+const exit_audit_failed: u8 = 4
 
 fn stop(exit_code: u8, message: Str) -> u8 {
   io.report(exit_code, "ledger: {system.unquoted_line(message)}")

@@ -118,6 +118,7 @@ test "a whole day, in two lots" with scenarios {
     second = output_of("draw 2")
     expect output_of("assignments --lot 2") == second
     expect output_of("close") == "the day is closed\n"
+    expect output_of("verify") == "lot 1 matches its seed\nlot 2 matches its seed\n"
 
     // The whole series was exercised, so B has had all of its 30.
     expect output_of("assignments --account B") == """
@@ -149,6 +150,30 @@ test "a lot whose notices were all cancelled assigns nothing" with scenarios {
     _ = output_of("cancel N2")
     expect output_of("draw 1") == "account,series,notice,lot,contracts\n"
     _ = output_of("close")
+  })
+}
+
+// Another program, which ignores the seed and gives all of N1 to one account.
+fn rig_the_lot(_name: Str) -> u8 {
+  _ = journal.update("day", (edit change) => {
+    change.apply(:assign("N1", Map.of_pairs([("B", 20)])))
+    change.apply(:end_lot)
+  }) catch _ {
+    return 1
+  }
+
+  0
+}
+
+test "verify finds a lot that was rigged" with scenarios {
+  scenarios.run(main, autostart: false, other_programs: rig_the_lot, () => {
+    expect run_command("day open -", input: positions).exit_code == 0
+    for command in ["record N1 CALL H 20", "publish s"] { _ = output_of(command) }
+    expect output_of("verify") == "no lot has been drawn\n"
+
+    expect run_command("", program: "rigged").exit_code == 0
+    expect run_command("day verify")
+      == CommandResult { exit_code: 4, stdout: "lot 1 DOESN'T match its seed\n" }
   })
 }
 
@@ -211,6 +236,7 @@ test "two commands at once act as if one ran after the other" with scenarios {
     ("withdraw N1", "draw 1"),
     ("draw 1", "draw 1"),
     ("draw 1", "assignments"),
+    ("draw 1", "verify"),
     ("cutoff", "withdraw N1"),
   )
   with_day(["record N1 CALL H 20", "publish s"], () => {

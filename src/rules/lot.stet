@@ -29,6 +29,15 @@ pub fn draw(day: Day) -> List<Event> fails Refusal {
   events
 }
 
+pub type Finding = no_draw | same | different
+
+// Compares the events of one saved change with what the lot gives on the day just before them.
+pub fn check_draw(day: Day, events: [Event]) -> Finding {
+  if not events.any(event => event is :assign(_, _) | :end_lot) { return :no_draw }
+  expected = draw(day) catch _ { return :different }  // No seed was published.
+  if events == expected { :same } else { :different }
+}
+
 // Each notice has its own generator, so that nothing in another series can affect its draw. A name
 // has no line breaks, so the three parts can't run together.
 fn generator(seed: Name, lot: Int, id: Name) -> random.Rng {

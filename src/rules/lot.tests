@@ -48,6 +48,15 @@ test "a notice that's withdrawn from the lot isn't drawn" {
   expect draw(day) == [:assign("N1", Map.of_pairs([("A", 2)])), :end_lot]
 }
 
+test "an audit notices assignments that fit the accounts but not the seed" {
+  day = published([("A", 500), ("B", 500)], [100], "seed")
+  expect check_draw(day, draw(day)) == :same
+  expect check_draw(day, [:cancel("N0", :holder)]) == :no_draw
+  expect check_draw(day, [:assign("N0", Map.of_pairs([("B", 100)])), :end_lot]) == :different
+  expect check_draw(day, draw(day)[..1]) == :different
+  expect check_draw(Day.new(), draw(day)) == :different
+}
+
 // If this fails, journals that were written earlier no longer pass their audit.
 test "a draw is the same in every release" {
   book = drawn(published([("A", 500), ("B", 300), ("C", 200)], [100, 50], "2027-01-07"))

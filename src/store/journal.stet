@@ -52,6 +52,15 @@ pub fn load(folder: Path) -> Day fails error.Error | io.Error | Refusal {
   update(folder, (edit _change) => {})
 }
 
+// Replays the day without writing anything, and shows `inspect` each change and the day before it.
+pub fn audit(folder: Path, inspect: fn(Day, [Event])) {
+  check_exists(folder)
+  _lock = io.lock("{folder}/", shared: true)
+  var day = Day.new()
+  wal.read(folder, log_name, record => replay(edit day, record, inspect))
+  if day.phase is :not_open { fail Refusal.not_open }
+}
+
 fn check_exists(folder: Path) {
   if not io.exists("{folder}/{marker_name}") { fail Refusal.not_open }
 }
@@ -59,7 +68,7 @@ fn check_exists(folder: Path) {
 fn replay_and_append<E>(folder: Path, work: fn(edit Change) fails E) -> Day {
   _lock = io.lock("{folder}/")
   var day = Day.new()
-  var log = wal.open_blocking(folder, log_name, record => replay(edit day, record))
+  var log = wal.open_blocking(folder, log_name, record => replay(edit day, record, (_, _) => {}))
   if not log.repair() {
     fail error.other("the disk has no room to recover the journal")
   }
@@ -81,8 +90,9 @@ fn replay_and_append<E>(folder: Path, work: fn(edit Change) fails E) -> Day {
 }
 
 // The rules check each event again, so a journal that breaks them can't be opened.
-fn replay(edit day: Day, saved: [u8]) -> Bool {
+fn replay(edit day: Day, saved: [u8], inspect: fn(Day, [Event])) -> Bool {
   record = bytes.try_decode<Record>(saved) else return false
+  inspect(day, record.events)
   for event in take record.events {
     day.apply(event) catch _ { return false }
   }
