@@ -1,5 +1,8 @@
 // These tests run the real main on a simulated machine.
-import server/scenarios { CommandResult, check_all_or_nothing, check_concurrent, run_command }
+import csv
+import server/scenarios {
+  CommandResult, check_all_or_nothing, check_concurrent, power_loss, run_command,
+}
 
 const positions = "series,account,contracts\nCALL,A,60\nCALL,B,30\nCALL,C,10\nPUT,A,5\n"
 
@@ -254,3 +257,114 @@ test "of two different openings at once, one wins" with scenarios {
     )
   )
 }
+
+// Few ids and small sizes, so that steps often name the same notice, and series run out.
+type Id = Int where 0 <= it <= 5
+type Amount = Int where 1 <= it <= 4
+type Series = x | y
+type Step = record(Id, Series, Amount) | withdraw(Id) | cancel(Id) | publish | draw | cutoff | crash
+type Stage = waiting | in_lot | assigned | cancelled
+
+const model_shorts = [("x", "A", 4), ("x", "B", 2), ("x", "C", 0), ("y", "A", 1), ("y", "B", 3)]
+
+data ModelNotice { series: Series, contracts: Int, stage: Stage = :waiting }
+
+// The spec in its plainest form. It doesn't say which accounts are drawn.
+data Model {
+  notices: Map<Int, ModelNotice> = Map(),
+  lots: Int = 0,
+  awaits_draw: Bool = false,
+  is_past_cutoff: Bool = false,
+}
+
+// Returns whether the command should succeed.
+fn Model.step(edit self, step: Step) -> Bool {
+  match step {
+    :record(id, series, contracts) => {
+      if @notices.get(id) is some(had) {
+        return had.series == series and had.contracts == contracts and had.stage is not :cancelled
+      }
+
+      exercised = @notices.values()
+        .filter(other => other.series == series and other.stage is not :cancelled)
+        .sum(other => other.contracts)
+      short = model_shorts.filter(row => row.0 == series.name).sum(row => row.2)
+      if @is_past_cutoff or exercised + contracts > short { return false }
+      @notices[id] = ModelNotice { series, contracts }
+    }
+    :withdraw(id) | :cancel(id) => {
+      edit notice = @notices.get(id) else return false
+      if notice.stage is :cancelled { return true }
+      if notice.stage is :assigned or (step is :withdraw(_) and @is_past_cutoff) { return false }
+      notice.stage = :cancelled
+    }
+    :publish => {
+      if @awaits_draw { return true }  // The seed is always the same, so this is a repeat.
+      if not @notices.any((_, notice) => notice.stage is :waiting) { return false }
+      @advance(:waiting, :in_lot)
+      @lots += 1
+      @awaits_draw = true
+    }
+    :draw => {
+      @advance(:in_lot, :assigned)
+      @awaits_draw = false
+      return @lots > 0
+    }
+    :cutoff => @is_past_cutoff = true
+    :crash => {}
+  }
+
+  true
+}
+
+fn Model.advance(edit self, from: Stage, to: Stage) {
+  for id in @notices.keys() {
+    if @notices[id].stage == from { @notices[id].stage = to }
+  }
+}
+
+fn play(edit model: Model, step: Step) {
+  command = match step {
+    :record(id, series, contracts) => "record {id} {series.name} H {contracts}"
+    :withdraw(id) => "withdraw {id}"
+    :cancel(id) => "cancel {id}"
+    :publish => "publish seed"
+    :draw => "draw {model.lots}"
+    :cutoff => "cutoff"
+    :crash => return power_loss()
+  }
+
+  expect run_command("day {command}").exit_code == if model.step(step) { 0 } else { 1 }
+}
+
+test "any day follows the model, and its printed lists keep the rules" (steps: List<Step>)
+    with scenarios {
+  rows = model_shorts.map(((series, account, short)) => "{series},{account},{short}\n")
+  with_files(() => {
+    expect run_command("day open -", input: "series,account,contracts\n{rows.join("")}").exit_code
+      == 0
+    var model = Model {}
+    for step in steps { play(edit model, step) }
+    for step in [Step.draw, Step.publish, Step.draw] { play(edit model, step) }
+    _ = output_of("close")
+    _ = output_of("verify")
+
+    listed = csv.decode<ListedShare>(output_of("assignments"), ',')
+    expect listed.all(row => model.notices.has(row.notice))
+    for id, notice in model.notices {
+      shares = listed.filter(row => row.notice == id)
+      expect shares.all(row => row.series == notice.series.name)
+      expect shares.sum(row => row.contracts)
+        == if notice.stage is :cancelled { 0 } else { notice.contracts }
+    }
+
+    for (series, account, short) in model_shorts {
+      shares = listed.filter(row => row.series == series and row.account == account)
+      expect shares.sum(row => row.contracts) <= short
+    }
+  })
+}
+
+data ListedShare { account: Text, series: Text, notice: Int, contracts: Int }
+
+ListedShare is csv.Csv
