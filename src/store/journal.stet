@@ -67,8 +67,11 @@ fn check_exists(folder: Path) {
 
 fn replay_and_append<E>(folder: Path, work: fn(edit Change) fails E) -> Day {
   _lock = io.lock("{folder}/")
-  var day = Day.new()
-  var log = wal.open_blocking(folder, log_name, record => replay(edit day, record, (_, _) => {}))
+  var day = Day.new(), is_sealed = true
+  var log = wal.open_blocking(folder, log_name, record => {
+    replay(edit day, record, (_, events) => is_sealed = events.is_empty())
+  })
+
   if not log.repair() {
     fail error.other("the disk has no room to recover the journal")
   }
@@ -81,10 +84,12 @@ fn replay_and_append<E>(folder: Path, work: fn(edit Change) fails E) -> Day {
   if not change.events.is_empty() {
     log.append(bytes.encode(Record { events: take change.events }))
 
-    // The log takes damage to its last record for a torn write, and drops that record. With an
-    // empty one behind it, damage to a change that was reported is an error instead.
-    log.append(bytes.encode(Record { events: [] }))
+    is_sealed = false
   }
+
+  // The log takes damage to its last record for a torn write, and drops that record. With an empty
+  // one behind it, damage to a change that was reported is an error instead.
+  if not is_sealed { log.append(bytes.encode(Record { events: [] })) }
 
   take change.day
 }

@@ -41,6 +41,11 @@ test "a folder that has no day is left alone" {
 
 test "damage to the latest change is an error, and doesn't undo it" {
   open_day()
+  was_killed_before_seal = each(false, true)
+  if was_killed_before_seal {
+    append_raw(bytes.encode(Record { events: [notice("N1", 2)] }))
+  }
+
   _ = update("day", (edit change) => change.apply(notice("N1", 2)))
   edit file = Fs.files["day/journal.0"]
   at = file.find_bytes("the holder") else panic("the notice was saved")
