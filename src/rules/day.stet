@@ -53,6 +53,10 @@ pub type Day {
   claim every method {
     if old @phase is :closed { @phase is :closed }
   }
+  // A seed that has been published can't be swapped for another.
+  claim every method {
+    every index, seed in old @seeds { @seeds.get(index) == seed }
+  }
   // A refusal changes nothing.
   claim every method {
     if fails { identical(self, old self) }

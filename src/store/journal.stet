@@ -83,7 +83,6 @@ fn replay_and_append<E>(folder: Path, work: fn(edit Change) fails E) -> Day {
   if change.day.phase is :not_open { fail Refusal.not_open }
   if not change.events.is_empty() {
     log.append(bytes.encode(Record { events: take change.events }))
-
     is_sealed = false
   }
 
