@@ -14,3 +14,15 @@
 5. The same seed and the same journal give the same assignments, and the seed is published before the draw.
 6. The lot is fair: every short contract that's still unassigned has the same chance.
 7. A crash loses nothing that a command reported, and leaves no command half done.
+
+## Other rules
+- A lot takes every waiting notice, in all series. A notice that's recorded after a seed is published waits for the next lot.
+- `publish` is refused if no notice is waiting, or if the last lot isn't drawn. A lot has to be drawn even if all its notices were cancelled. The desk chooses the seed, and may use one again.
+- `close` doesn't need a `cutoff` first. It's refused while any notice is pending, and never cancels or assigns one itself.
+- A cancelled notice frees its short interest at once. Its id can't be used again that day, even for the same notice. A refused notice isn't journaled, and its id stays free.
+- Recording a notice whose id and details match a live one is a repeat, even within one file or after the cutoff. It succeeds, and exercises nothing more.
+- Names are compared exactly. They can't be empty, begin or end with a space, or have control characters. They're printed as given, with no guard against a spreadsheet reading one as a formula.
+- A positions file needs at least one row, and can't list an account twice in a series. A position may be 0. A series' total has to fit in a signed 64-bit integer.
+- One malformed row rejects a whole file.
+- A damaged journal is an error. Only a torn last write, which was never reported, is dropped. A journal that was cut short by something other than a crash looks the same, so copy a day's whole folder, while no command is running.
+- `verify` only reads. Every other command needs to write to the folder, since it may have to recover from a crash. The journal's files are private to the user who opened the day.
