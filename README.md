@@ -33,7 +33,7 @@ Build it with `stet release -o out/ledger`, and put out/ on your PATH.
 | 4 | `verify` found a lot that doesn't match its seed |
 
 ## The lot
-Each unassigned short contract in a series is a ticket, and the tickets are lined up by account name. Each notice, in order of arrival, takes one ticket at random for each of its contracts. Its generator is xoshiro256\*\*, seeded through SplitMix64 with the first 8 bytes (little-endian) of the SHA-256 of the seed, the lot's number and the notice's id, joined by line feeds.
+Each unassigned short contract in a series is a ticket, and the tickets are lined up by account name, in the order of the names' UTF-8 bytes. Each notice that's still pending, in order of arrival, takes one ticket at random for each of its contracts, and the line closes up each time. Its generator is xoshiro256\*\*, seeded through SplitMix64 with the first 8 bytes (little-endian) of the SHA-256 of the seed, the lot's number and the notice's id, joined by line feeds. With n tickets left, the generator's next output x picks ticket ⌊xn / 2⁶⁴⌋, counting from 0, but is skipped if xn mod 2⁶⁴ is less than 2⁶⁴ mod n. test/redraw.py works out lots from this paragraph alone.
 
 A run takes longer as its journal grows. With 200,000 positions and 100,000 notices for 10 million contracts, each command took under 2 seconds. With 2 million positions and a million notices, the slowest took 30 seconds and 3.5 GB. A draw also takes time for each contract: 300 million among 100,000 accounts took 90 seconds.
 

@@ -14,6 +14,14 @@ import ./urn { Urn }
 
 // Returns the events that assign the published lot's pending notices, and then end the lot.
 pub fn draw(day: Day) -> List<Event> fails Refusal {
+  // A lot is drawn from its own seed and number, and only for its own notices.
+  claim before generator(used_seed, number, notice_id) {
+    number == day.seeds.size
+      and day.seeds.get(number - 1) == used_seed
+      and day.undrawn is some(in_lot)
+      and in_lot.has(notice_id)
+  }
+
   ids = day.undrawn else fail Refusal.no_lot
   seed = day.seeds.last() else panic("a lot has a seed")
   var events = List<Event>(), pools = Map<Name, Pool>()

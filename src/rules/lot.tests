@@ -1,4 +1,4 @@
-import ./terms { Notice, ShortInterest }
+import ./terms { Notice, ShortInterest, Shorts }
 
 // A day with one series, and a published lot of the notices N0, N1 and so on.
 fn published(take shorts: List<(Name, ShortInterest)>, sizes: [Contracts], seed: Name) -> Day {
@@ -61,6 +61,57 @@ test "an audit notices assignments that fit the accounts but not the seed" {
 test "a draw is the same in every release" {
   book = drawn(published([("A", 500), ("B", 300), ("C", 200)], [100, 50], "2027-01-07"))
   expect book.assigned == Map.of_pairs([("A", 63), ("B", 57), ("C", 30)])
+}
+
+// README.md's account of the lot, with a list that has an item for each ticket. It calls nothing
+// in lot.stet or urn.stet.
+fn draw_plainly(edit tickets: List<Name>, seed: Name, lot: Int, notice: Notice) -> Event {
+  digest = sha256.sha256([seed, "{lot}", notice.id].join("\n"))
+  var rng = random.new(digest.load_le64(0)), shares: Shares = Map()
+  for _ in 0..notice.contracts {
+    account = tickets.remove(rng.below(tickets.size))
+    shares[account] = (shares.get(account) else 0) + 1
+  }
+
+  :assign(notice.id, shares)
+}
+
+type Series = call | put
+data Planned { series: Series, contracts: Few, is_withdrawn: Bool }
+data PlannedLot { salt: Few, notices: List<Planned> }
+
+test "each lot is drawn as the README says, from its own seed" (lots: List<PlannedLot>) {
+  shorts: Shorts = Map.of_pairs([("b", 9), ("C", 14), ("B", 0), ("A9", 1), ("A10", 20)])
+  var day = Day.new(), line = List<Name>(), number = 0
+  day.apply(:open(Map.of_pairs([("call", shorts), ("put", shorts)])))
+  for account in ["A10", "A9", "C", "b"] { line.grow_by(shorts[account], account) }
+  var tickets = [copy line, line]
+
+  for lot in lots {
+    seed: Name = "seed {lot.salt}"
+    var expected = List<Event>(), withdrawals = List<Event>()
+    for index, planned in lot.notices {
+      edit left = tickets[Int(planned.series)]
+      series = planned.series.name
+      if not 1 <= planned.contracts <= day.books[series].remaining { continue }
+      id: Name = "N{number}-{9 - index}"
+      notice = Notice { id, series, holder: "H", contracts: planned.contracts }
+      day.apply(:record(notice))
+      if planned.is_withdrawn {
+        withdrawals.push(:cancel(id, :holder))
+      } else {
+        expected.push(draw_plainly(edit left, seed, number + 1, notice))
+      }
+    }
+
+    if expected.is_empty() and withdrawals.is_empty() { continue }
+    number += 1
+    day.apply(:publish(seed))
+    for event in withdrawals { day.apply(event) }
+    expected.push(:end_lot)
+    expect draw(day) == expected
+    for event in expected { day.apply(event) }
+  }
 }
 
 // Of the 45 pairs of ten contracts, 15 have two of A's six, 24 have one, and 6 have none. The
