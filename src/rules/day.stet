@@ -37,6 +37,25 @@ pub type Day {
       if book.has(id) { @entries.get(id)?.notice.series == series }
     }
   }
+  // Each notice is in exactly one lot: the next, the one that's published, or one that's drawn.
+  claim every _, entry in @entries { 1 <= entry.lot <= @seeds.size + 1 }
+  claim every id: Name {
+    @waiting.has(id) == (@entries.get(id)?.lot == @seeds.size + 1)
+  }
+  claim if @undrawn is some(ids) {
+    not @seeds.is_empty()
+      and every id: Name { ids.has(id) == (@entries.get(id)?.lot == @seeds.size) }
+  }
+  // No lot passes over a notice, and none is assigned before its lot's seed is published.
+  claim every id, entry in @entries {
+    if @is_pending(id) {
+      entry.lot > @seeds.size or (entry.lot == @seeds.size and @undrawn is not none)
+    }
+  }
+  claim every id, entry in @entries {
+    if @ending_of(id) is some(:assigned(_)) { entry.lot <= @seeds.size }
+  }
+  claim if @phase is :not_open | :closed { @undrawn is none }
   // By the end of the day, every notice is assigned or cancelled.
   claim if @phase is :closed {
     every _, book in @books { book.pending.is_empty() }
@@ -52,6 +71,10 @@ pub type Day {
   }
   claim every method {
     if old @phase is :closed { @phase is :closed }
+  }
+  // The cutoff can't be undone.
+  claim every method {
+    if old @phase is :past_cutoff { @phase is :past_cutoff | :closed }
   }
   // A seed that has been published can't be swapped for another.
   claim every method {
@@ -79,15 +102,26 @@ pub fn Day.apply(edit self, take event: Event) fails Refusal {
 
 // Returns none if the notice is pending or unknown.
 pub fn Day.ending_of(self, id: Name) -> read Ending? {
+  claim (result is not none) == (@entries.has(id) and not @is_pending(id))
+  claim every _, book in @books {
+    if book.settled.get(id) is some(notice) {
+      result is some(ending) and identical(ending, notice.ending)
+    }
+  }
+
   entry = try @entries.get(id)
   (try @books[entry.notice.series].settled.get(id)).ending
 }
 
 pub fn Day.is_pending(self, id: Name) -> Bool {
+  claim result == any _, book in @books { book.pending.has(id) }
+
   @entries.get(id) is some(entry) and @books[entry.notice.series].pending.has(id)
 }
 
 pub fn Day.is_drawn(self, lot: Int) -> Bool {
+  claim result == (1 <= lot <= @seeds.size - if @undrawn is none { 0 } else { 1 })
+
   1 <= lot < @seeds.size or (1 <= lot == @seeds.size and @undrawn is none)
 }
 
