@@ -48,6 +48,7 @@ pub spec fn continues(before: Book, after: Book) -> Bool {
 }
 
 pub fn Book.new(take shorts: Shorts) -> Book fails Refusal {
+  claim succeeds == ((old shorts).values().sum() <= Int.max_value())
   claim if succeeds {
     identical(result.shorts, old shorts) and result.pending.is_empty() and result.settled.is_empty()
   }

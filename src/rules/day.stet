@@ -2,6 +2,7 @@
 pub module
 
 import ./book { Book, continues }
+import ./rulebook
 import ./terms { Canceller, Ending, Name, Notice, Positions, Refusal, Shares }
 
 pub type Event =
@@ -88,6 +89,8 @@ pub type Day {
 pub fn Day.new() -> Day { Day {} }
 
 pub fn Day.apply(edit self, take event: Event) fails Refusal {
+  claim succeeds == rulebook.allows(old self, old event)
+
   match take event {
     :open(positions) => @open(positions)
     :record(notice) => @record(notice)
@@ -145,6 +148,7 @@ pub fn Day.is_repeat(self, event: Event) -> Bool {
 fn Day.is_cancelled(self, id: Name) -> Bool { @ending_of(id) is some(:cancelled(_)) }
 
 fn Day.open(edit self, take positions: Positions) {
+  claim succeeds == rulebook.allows(old self, :open(old positions))
   claim if succeeds {
     every series: Name { @books.get(series)?.shorts == (old positions).get(series) }
   }
@@ -157,11 +161,7 @@ fn Day.open(edit self, take positions: Positions) {
 }
 
 fn Day.record(edit self, take notice: Notice) {
-  claim succeeds
-    == old (@phase is :open
-      and not @entries.has(notice.id)
-      and @books.get(notice.series) is some(book)
-      and notice.contracts <= book.remaining)
+  claim succeeds == rulebook.allows(old self, :record(old notice))
   claim if succeeds { @entries.get(old notice.id)?.notice == old notice }
 
   @check_before_cutoff()
@@ -173,6 +173,7 @@ fn Day.record(edit self, take notice: Notice) {
 }
 
 fn Day.cancel(edit self, id: Name, canceller: Canceller) {
+  claim succeeds == rulebook.allows(old self, :cancel(id, canceller))
   claim if succeeds and canceller is :holder { @phase is :open }
 
   match canceller {
@@ -185,6 +186,8 @@ fn Day.cancel(edit self, id: Name, canceller: Canceller) {
 }
 
 fn Day.publish(edit self, take seed: Name) {
+  claim succeeds == rulebook.allows(old self, :publish(old seed))
+
   @check_under_way()
   if @undrawn is not none { fail Refusal.lot_not_drawn }
   if not @waiting.any(id => @is_pending(id)) { fail Refusal.nothing_waiting }
@@ -193,6 +196,8 @@ fn Day.publish(edit self, take seed: Name) {
 }
 
 fn Day.assign(edit self, id: Name, take shares: Shares) {
+  claim succeeds == rulebook.allows(old self, :assign(id, old shares))
+
   // A notice is assigned only under a seed that has been published.
   claim if succeeds {
     @entries.get(id) is some(entry) and entry.lot == (old @seeds).size
@@ -205,6 +210,8 @@ fn Day.assign(edit self, id: Name, take shares: Shares) {
 }
 
 fn Day.end_lot(edit self) {
+  claim succeeds == rulebook.allows(old self, :end_lot)
+
   ids = @undrawn else fail Refusal.no_lot
   if ids.any(id => @is_pending(id)) { fail Refusal.notices_pending }
   @undrawn = none
@@ -216,10 +223,15 @@ fn Day.cut_off(edit self) {
 }
 
 fn Day.close(edit self) {
+  claim succeeds == rulebook.allows(old self, :close)
   claim if succeeds { @phase is :closed }
 
   @check_under_way()
   if @undrawn is not none { fail Refusal.lot_not_drawn }
+  prove every _, book in @books {
+    book.pending.is_empty() or @is_pending(book.pending.keys()[0])
+  }
+
   if @books.any((_, book) => not book.pending.is_empty()) { fail Refusal.notices_pending }
   @phase = :closed
 }
