@@ -1,7 +1,7 @@
 // The rules of SPEC.md and NOTES.md, in the words that `Day`'s claims use. None of this runs, and
 // it's kept apart from the code that it judges, so that one slip can't change both.
 import ./book { Book }
-import ./day { Day, Entry, Event }
+import ./day { Day, Event, Phase }
 import ./terms { Name, Shares }
 
 // Exactly when an event has to be accepted.
@@ -40,5 +40,55 @@ spec fn has_pending(day: Day) -> Bool {
 spec fn fits(book: Book, shares: Shares, contracts: Int) -> Bool {
   shares.values().sum() == contracts and every account, share in shares {
     (book.assigned.get(account) else 0) + share <= (book.shorts.get(account) else 0)
+  }
+}
+
+// The rest say what an accepted event does to each part of the day, and that it does no more.
+
+pub spec fn phase_after(day: Day, event: Event) -> Phase {
+  match event {
+    :open(_) => :open
+    :cut_off => :past_cutoff
+    :close => :closed
+    else => day.phase
+  }
+}
+
+pub spec fn positions_follow(before: Day, event: Event, after: Day) -> Bool {
+  every series: Name {
+    after.books.get(series)?.shorts
+      == if event is :open(positions) {
+        positions.get(series)
+      } else {
+        before.books.get(series)?.shorts
+      }
+  }
+}
+
+pub spec fn lots_follow(before: Day, event: Event, after: Day) -> Bool {
+  match event {
+    :publish(seed) => after.seeds == before.seeds + [seed] and after.undrawn == before.waiting
+    :end_lot => after.seeds == before.seeds and after.undrawn is none
+    :record(notice) => after.seeds == before.seeds
+      and after.undrawn == before.undrawn
+      and after.waiting == before.waiting + [notice.id]
+    else => after.seeds == before.seeds
+      and after.undrawn == before.undrawn
+      and after.waiting == before.waiting
+  }
+}
+
+// Only the notice that an event names is recorded or ended.
+pub spec fn notice_follows(before: Day, event: Event, after: Day, id: Name) -> Bool {
+  match event {
+    :record(notice) if notice.id == id => after.entries.get(id)?.notice == notice
+      and after.entries.get(id)?.lot == before.seeds.size + 1
+      and after.is_pending(id)
+    :cancel(named, canceller) if named == id =>
+      after.ending_of(id) is some(:cancelled(by_whom)) and by_whom == canceller
+    :assign(named, shares) if named == id =>
+      after.ending_of(id) is some(:assigned(kept)) and identical(kept, shares)
+    else => after.entries.get(id) == before.entries.get(id)
+      and after.is_pending(id) == before.is_pending(id)
   }
 }
