@@ -137,6 +137,15 @@ pub fn Day.is_drawn(self, lot: Int) -> Bool {
 // Whether the day already shows what this event asks for. After a crash, the desk can't tell
 // whether a command was saved, so it has to be able to ask again.
 pub fn Day.is_repeat(self, event: Event) -> Bool {
+  claim result == rulebook.is_done(self, event)
+
+  // Nothing that the day would accept is dropped as a repeat.
+  claim if result { not rulebook.allows(self, event) }
+
+  if event is :open(positions) {
+    proof same_series(@books, positions)
+  }
+
   match event {
     :open(positions) => @phase is not :not_open
       and positions.size == @books.size
@@ -148,6 +157,20 @@ pub fn Day.is_repeat(self, event: Event) -> Bool {
     :assign(_, _) | :end_lot => false
     :cut_off => @phase is :past_cutoff | :closed
     :close => @phase is :closed
+  }
+}
+
+// If every book's series is among the positions, equal sizes mean that there's no other.
+proof fn same_series(books: Map<Name, Book>, positions: Positions) {
+  claim if (every series, _ in books { positions.has(series) }) {
+    (books.size == positions.size) == every series, _ in positions { books.has(series) }
+  }
+
+  if (every series, _ in books { positions.has(series) }) {
+    pigeonhole(books.keys(), series => series, positions.keys())
+    if (every series, _ in positions { books.has(series) }) {
+      pigeonhole(positions.keys(), series => series, books.keys())
+    }
   }
 }
 

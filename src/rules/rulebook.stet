@@ -1,5 +1,7 @@
 // The rules of SPEC.md and NOTES.md, in the words that `Day`'s claims use. None of this runs, and
 // it's kept apart from the code that it judges, so that one slip can't change both.
+pub module
+
 import ./book { Book }
 import ./day { Day, Event, Phase }
 import ./terms { Name, Shares }
@@ -40,6 +42,26 @@ spec fn has_pending(day: Day) -> Bool {
 spec fn fits(book: Book, shares: Shares, contracts: Int) -> Bool {
   shares.values().sum() == contracts and every account, share in shares {
     (book.assigned.get(account) else 0) + share <= (book.shorts.get(account) else 0)
+  }
+}
+
+// Whether the day shows all that a command asked for, so that it's true to tell the desk so. A
+// lot's own events aren't asked for by name, and never count.
+pub spec fn is_done(day: Day, event: Event) -> Bool {
+  match event {
+    :open(positions) => day.phase is not :not_open
+      and every series: Name { day.books.get(series)?.shorts == positions.get(series) }
+    :record(asked) => day.entries.get(asked.id) is some(entry)
+      and entry.notice.id == asked.id
+      and entry.notice.series == asked.series
+      and entry.notice.holder == asked.holder
+      and entry.notice.contracts == asked.contracts
+      and (day.is_pending(asked.id) or day.ending_of(asked.id) is some(:assigned(_)))
+    :cancel(id, _) => day.ending_of(id) is some(:cancelled(_))
+    :publish(seed) => day.undrawn is not none and day.seeds.get(day.seeds.size - 1) == seed
+    :assign(_, _) | :end_lot => false
+    :cut_off => day.phase is not :not_open | :open
+    :close => day.phase is :closed
   }
 }
 

@@ -6,6 +6,7 @@ import bytes { Bytes }
 import error
 import io
 import rules/day { Day, Event }
+import rules/rulebook
 import rules/terms { Refusal }
 import server/wal
 
@@ -25,6 +26,19 @@ pub type Change { pub readonly day: Day, events: List<Event> = [] }
 
 // A repeat of an earlier event succeeds, and changes nothing.
 pub fn Change.apply(edit self, take event: Event) fails Refusal {
+  spec was_done = rulebook.is_done(old @day, old event)
+  claim succeeds == (was_done or rulebook.allows(old @day, old event))
+  claim if was_done or fails {
+    identical(self, old self)
+  } else {
+    identical(@events, old @events + [old event])
+  }
+
+  // The desk is never told that something was done unless the day shows it.
+  claim if succeeds and old event is not :assign(_, _) | :end_lot {
+    rulebook.is_done(@day, old event)
+  }
+
   if @day.is_repeat(event) { return }
   @day.apply(copy event)
   @events.push(event)
