@@ -128,6 +128,13 @@ fn stop(exit_code: u8, message: Str) -> u8 {
 }
 
 fn main() -> u8 {
+  claim if run returned _ and not io.write_stdout returned _ { result == 3 }
+  claim every run returned outcome {
+    if io.write_stdout returned _ {
+      result == outcome.exit_code and io.printed() == outcome.output.bytes
+    }
+  }
+
   ledger = cli.read<Ledger>("ledger") catch e { return cli.report(e) }
   outcome = run(ledger.folder.path(), ledger.command) catch e {
     return match e {

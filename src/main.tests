@@ -1,7 +1,8 @@
 // These tests run the real main on a simulated machine.
 import csv
 import server/scenarios {
-  CommandResult, check_all_or_nothing, check_concurrent, power_loss, run_command,
+  CommandResult, check_all_or_nothing, check_concurrent, power_loss, read_file_bytes, run_command,
+  set_disk_fault, start_command, write_file,
 }
 
 const positions = "series,account,contracts\nCALL,A,60\nCALL,B,30\nCALL,C,10\nPUT,A,5\n"
@@ -239,6 +240,46 @@ test "what only looks like a repeat is refused" with scenarios {
     ] {
       expect run_command("day open -", input: other).stderr.contains("with other positions")
     }
+  })
+}
+
+test "a command whose output is lost exits with 3, and prints it when it's run again"
+    with scenarios {
+  write = each(Write.all)
+  with_day(write.earlier.split(';').list(), () => {
+    process = start_command("day {write.command}")
+    process.close_output()
+    expect process.wait_for_exit(10s) == 3
+    expect process.stderr().starts_with("ledger: the command was done, but its output was lost")
+
+    state = reads.map(command => run_command(command))
+    expect not output_of(write.command).is_empty()
+    expect reads.map(command => run_command(command)) == state
+  })
+}
+
+test "a command that the disk fails exits with 3, and confirms nothing" with scenarios {
+  write = each(Write.all)
+  with_day(write.earlier.split(';').list(), () => {
+    set_disk_fault(each(scenarios.DiskFault.error, scenarios.DiskFault.full))
+    ran = run_command("day {write.command}")
+    expect ran.exit_code == 3 and ran.stdout == ""
+
+    set_disk_fault(:ok)
+    expect run_command("day {write.command}").exit_code == 0
+  })
+}
+
+test "a damaged journal stops every command with 3, and is left as it was" with scenarios {
+  command = each("status", "verify", "open positions.csv", "record N2 CALL H 1", "draw 1", "close")
+  with_day(["record N1 CALL Annabel 20", "publish s"], () => {
+    saved = read_file_bytes("day/journal.0") else panic("the day has a journal")
+    damaged = saved.replace("Annabel", "Annabee")
+    write_file("day/journal.0", damaged)
+
+    ran = run_command("day {command}")
+    expect ran.exit_code == 3 and ran.stdout == "" and ran.stderr.contains("damaged")
+    expect read_file_bytes("day/journal.0") == damaged
   })
 }
 

@@ -8,3 +8,12 @@ code=0
 "$PROGRAM" day record N2 CALL Bob 31 || code=$?
 test "$code" = 1
 "$PROGRAM" day series | grep -x 'CALL,100,0,70,30'
+
+# A command whose output is closed still does its work, and mustn't print into the journal instead.
+code=0
+"$PROGRAM" day record N2 CALL Bob 30 >&- || code=$?
+test "$code" = 3
+"$PROGRAM" day series | grep -x 'CALL,100,0,100,0'
+
+# Only the user who opened the day can read its journal.
+test "$(ls -l day/journal.0 day/journal.1 | cut -c 1-10 | sort -u)" = -rw-------
