@@ -48,6 +48,9 @@ fn parse_rows<T: csv.Csv + Owned>(text: Str) -> List<(Int, T)> {
   {
     var reader = csv.named_reader(text, ',')
     while reader.next() { rows.push((reader.line, reader.decode<T>())) }
+
+    // Only decoding checks the header. Without this, a lone row would pass for one, and be lost.
+    if rows.is_empty() { _ = csv.decode<T>(text, ',') }
   } catch e {
     fail BadInput { message: "{e}" }
   }

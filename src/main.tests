@@ -94,6 +94,16 @@ test "a file's notices are judged one by one, unless the file is malformed" with
   })
 }
 
+test "a file with no header is malformed, even if it has one line or none" with scenarios {
+  with_day([], () => {
+    input = each("M1,CALL,H,50\n", "M1,CALL,H,50\nM2,PUT,H,4\n", "notice,series\n", "")
+    ran = run_command("day record-all -", input: input)
+    expect ran.exit_code == 2 and ran.stdout == ""
+    expect run_command("day record-all -", input: "notice,series,holder,contracts\n")
+      == CommandResult { stdout: "notice,result,reason\n" }
+  })
+}
+
 test "a whole day, in two lots" with scenarios {
   with_day(["record N1 CALL Ann 20", "record N2 PUT Bob 5", "record N3 CALL Cy 7"], () => {
     expect_refusal("draw 1", "that lot hasn't been published")
