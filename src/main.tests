@@ -1,8 +1,8 @@
 // These tests run the real main on a simulated machine.
 import csv
 import server/scenarios {
-  CommandResult, check_all_or_nothing, check_concurrent, power_loss, read_file_bytes, run_command,
-  set_disk_fault, start_command, write_file,
+  CommandResult, check_all_or_nothing, check_concurrent, power_loss, read_file_bytes, remove_file,
+  run_command, set_disk_fault, start_command, write_file,
 }
 
 const positions = "series,account,contracts\nCALL,A,60\nCALL,B,30\nCALL,C,10\nPUT,A,5\n"
@@ -290,6 +290,16 @@ test "a damaged journal stops every command with 3, and is left as it was" with 
     ran = run_command("day {command}")
     expect ran.exit_code == 3 and ran.stdout == "" and ran.stderr.contains("damaged")
     expect read_file_bytes("day/journal.0") == damaged
+  })
+}
+
+test "a day whose journal is gone can't be opened afresh, and assigned twice" with scenarios {
+  command = each("status", "verify", "open positions.csv", "record N2 PUT H 5")
+  with_day(["record N1 PUT H 5", "publish s", "draw 1"], () => {
+    for file in ["day/journal.0", "day/journal.1"] { remove_file(file) }
+    ran = run_command("day {command}")
+    expect ran.exit_code == 3 and ran.stdout == "" and ran.stderr.contains("missing")
+    expect read_file_bytes("day/journal.0") is none
   })
 }
 

@@ -79,8 +79,17 @@ fn check_exists(folder: Path) {
   if not io.exists("{folder}/{marker_name}") { fail Refusal.not_open }
 }
 
+// If both of the log's files were lost, opening it would start the day again without a word.
+fn check_not_lost(folder: Path) {
+  has_log = io.exists("{folder}/{log_name}.0") or io.exists("{folder}/{log_name}.1")
+  if not has_log and io.exists("{folder}/{marker_name}") {
+    fail error.other("this day's journal is missing, so restore its folder from a backup")
+  }
+}
+
 fn replay_and_append<E>(folder: Path, work: fn(edit Change) fails E) -> Day {
   _lock = io.lock("{folder}/")
+  check_not_lost(folder)
   var day = Day.new(), is_sealed = true
   var log = wal.open_blocking(folder, log_name, record => {
     replay(edit day, record, (_, events) => is_sealed = events.is_empty())
