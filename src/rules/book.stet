@@ -1,6 +1,7 @@
 // One series' accounts: who is short, which notices are pending, and how the others ended.
 pub module
 
+import ./rulebook
 import ./terms { Canceller, Contracts, Ending, Name, Refusal, Shares, Shorts }
 
 pub data Settled { contracts: Contracts, ending: Ending }
@@ -80,6 +81,9 @@ pub fn Book.record(edit self, id: Name, contracts: Contracts) fails Refusal {
 
 // Ends a pending notice. The lot only proposes its shares, which are checked here.
 pub fn Book.settle(edit self, id: Name, take ending: Ending) fails Refusal {
+  claim succeeds
+    == old (@pending.get(id) is some(size)
+      and if ending is :assigned(shares) { rulebook.fits(self, shares, size) } else { true })
   claim if succeeds {
     @settled.get(id) is some(notice)
       and (old @pending).get(id) == notice.contracts

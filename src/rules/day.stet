@@ -47,6 +47,8 @@ pub type Day {
     not @seeds.is_empty()
       and every id: Name { ids.has(id) == (@entries.get(id)?.lot == @seeds.size) }
   }
+  claim @waiting.all_distinct(id => id)
+  claim if @undrawn is some(ids) { ids.all_distinct(id => id) }
   // No lot passes over a notice, and none is assigned before its lot's seed is published.
   claim every id, entry in @entries {
     if @is_pending(id) {

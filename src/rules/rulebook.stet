@@ -39,7 +39,7 @@ spec fn has_pending(day: Day) -> Bool {
   any id, _ in day.entries { day.is_pending(id) }
 }
 
-spec fn fits(book: Book, shares: Shares, contracts: Int) -> Bool {
+pub spec fn fits(book: Book, shares: Shares, contracts: Int) -> Bool {
   shares.values().sum() == contracts and every account, share in shares {
     (book.assigned.get(account) else 0) + share <= (book.shorts.get(account) else 0)
   }
