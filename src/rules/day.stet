@@ -94,6 +94,7 @@ pub fn Day.apply(edit self, take event: Event) fails Refusal {
   claim succeeds == rulebook.allows(old self, old event)
   claim if succeeds { @phase == rulebook.phase_after(old self, old event) }
   claim if succeeds { rulebook.positions_follow(old self, old event, self) }
+  claim if succeeds { rulebook.totals_follow(old self, old event, self) }
   claim if succeeds { rulebook.lots_follow(old self, old event, self) }
   claim if succeeds {
     every id: Name { rulebook.notice_follows(old self, old event, self, id) }

@@ -11,6 +11,7 @@ import random
 import sha256
 import ./book { Book }
 import ./day { Day, Event }
+import ./rulebook
 import ./terms { Contracts, Name, Refusal, Shares }
 import ./urn { Urn }
 
@@ -84,11 +85,30 @@ spec fn assigns_in_full(day: Day, ids: [Name], events: [Event]) -> Bool {
 
 // The contracts that these events assign to an account, in this book's series.
 spec fn drawn_from(book: Book, account: Name, events: [Event]) -> Int {
-  events.sum(event => if event is :assign(id, shares) and book.pending.has(id) {
-    shares.get(account) else 0
-  } else {
-    0
-  })
+  events.sum(event => rulebook.share_in(event, book, account))
+}
+
+// A published lot can always be drawn: the day accepts every event of its draw, and the lot ends.
+// Nothing calls this. It's here for its claim, which needs calls that edit the day.
+pub fn accepts_its_draw(before: Day) -> Bool {
+  require before.undrawn is not none
+  claim result
+
+  events = draw(before) catch _ { return false }
+  spec ids = (before.undrawn else []).filter(id => before.is_pending(id))
+  var day = copy before
+  for at in 0..events.size - 1 {
+    invariant has_assigned(day, before, ids[..at])
+    invariant has_shared_out(day, before, events[..at])
+
+    spec earlier = day
+    proof next_is_allowed(day, before, ids, events, at)
+    day.apply(copy events[at]) catch _ { return false }
+    proof shares_add_up(earlier, day, before, events, at)
+  }
+
+  day.apply(copy events[events.size - 1]) catch _ { return false }
+  day.is_drawn(day.seeds.size)
 }
 
 pub type Finding = no_draw | same | different

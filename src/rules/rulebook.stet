@@ -87,6 +87,19 @@ pub spec fn positions_follow(before: Day, event: Event, after: Day) -> Bool {
   }
 }
 
+pub spec fn totals_follow(before: Day, event: Event, after: Day) -> Bool {
+  every series, was in before.books {
+    after.books.get(series) is some(book) and every account: Name {
+      book.assigned_to(account) == was.assigned_to(account) + share_in(event, was, account)
+    }
+  }
+}
+
+// The contracts that an event assigns to an account, in this book's series.
+pub spec fn share_in(event: Event, book: Book, account: Name) -> Int {
+  if event is :assign(id, shares) and book.pending.has(id) { shares.get(account) else 0 } else { 0 }
+}
+
 pub spec fn lots_follow(before: Day, event: Event, after: Day) -> Bool {
   match event {
     :publish(seed) => after.seeds == before.seeds + [seed] and after.undrawn == before.waiting
