@@ -104,6 +104,8 @@ fn draw(folder: Path, number: Int) -> Text {
 }
 
 fn verify(folder: Path) -> Outcome {
+  claim never uses files except [files.read, io.lock]
+
   var outcome = Outcome { output: "" }
   journal.audit(folder, (day, events) => match lot.check_draw(day, events) {
     :no_draw => {}

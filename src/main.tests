@@ -191,6 +191,50 @@ test "verify finds a lot that was rigged" with scenarios {
   })
 }
 
+test "verify fails for one rigged lot among honest ones" with scenarios {
+  scenarios.run(main, autostart: false, other_programs: rig_the_lot, () => {
+    expect run_command("day open -", input: positions).exit_code == 0
+    for command in [
+      "record N0 PUT H 1",
+      "publish s",
+      "draw 1",
+      "record N1 CALL H 20",
+      "publish t",
+    ] {
+      _ = output_of(command)
+    }
+
+    expect run_command("", program: "rigged").exit_code == 0
+    for command in ["record N2 CALL H 9", "publish u", "draw 3"] { _ = output_of(command) }
+    expect run_command("day verify") == CommandResult {
+      exit_code: 4,
+      stdout: "lot 1 matches its seed\nlot 2 DOESN'T match its seed\nlot 3 matches its seed\n",
+    }
+  })
+}
+
+// A day's folder as the first release wrote it, with every kind of event. Never write it anew.
+const golden_day = embed "golden/"
+
+test "a day from the first release replays, and passes its audit" with scenarios {
+  with_files(() => {
+    for (name, contents) in golden_day { write_file("day/{name}", contents) }
+    expect output_of("verify") == "lot 1 matches its seed\nlot 2 matches its seed\n"
+    expect output_of("status").starts_with("the day is closed")
+    expect output_of("notices") == """
+      notice,series,holder,contracts,state
+      N1,CALL,Ann,20,assigned in lot 1
+      N2,PUT,Bob,5,assigned in lot 1
+      N3,CALL,Cy,7,cancelled by holder
+      N4,CALL,Di,30,assigned in lot 2
+      N5,CALL,Ed,1,cancelled by desk
+
+      """
+    expect output_of("assignments --account A --lot 2")
+      == "account,series,notice,lot,contracts\nA,CALL,N4,2,19\n"
+  })
+}
+
 const reads: List<Text> = ["day status", "day notices", "day assignments", "day series"]
 
 // Each command that writes, with the commands that have to come before it.

@@ -115,6 +115,11 @@ pub type Finding = no_draw | same | different
 
 // Compares the events of one saved change with what the lot gives on the day just before them.
 pub fn check_draw(day: Day, events: [Event]) -> Finding {
+  // No assignment gets past the audit, unless it's part of just what the lot gives.
+  claim (result is :no_draw) == every event in events { event is not :assign(_, _) | :end_lot }
+  claim if draw(day) returns drawn { (result is :same) == (events == drawn) }
+  claim if day.undrawn is none { result is not :same }
+
   if not events.any(event => event is :assign(_, _) | :end_lot) { return :no_draw }
   expected = draw(day) catch _ { return :different }  // No seed was published.
   if events == expected { :same } else { :different }

@@ -54,6 +54,7 @@ test "an audit notices assignments that fit the accounts but not the seed" {
   expect check_draw(day, [:cancel("N0", :holder)]) == :no_draw
   expect check_draw(day, [:assign("N0", Map.of_pairs([("B", 100)])), :end_lot]) == :different
   expect check_draw(day, draw(day)[..1]) == :different
+  expect check_draw(day, [:end_lot]) == :different
   expect check_draw(Day.new(), draw(day)) == :different
 }
 

@@ -1,0 +1,1 @@
+This folder holds a clearing day's journal.
