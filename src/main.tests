@@ -372,8 +372,22 @@ test "two commands at once act as if one ran after the other" with scenarios {
     ("draw 1", "assignments"),
     ("draw 1", "verify"),
     ("cutoff", "withdraw N1"),
+    ("cutoff", "record N2 CALL H 1"),
+    ("record N2 CALL H 1", "record N2 CALL Other 1"),
   )
   with_day(["record N1 CALL H 20", "publish s"], () => {
+    check_concurrent("day {first}", "day {second}", reads: reads)
+  })
+}
+
+test "a seed or the close takes its turn with another command" with scenarios {
+  set_time_limit(120s)
+  (earlier, first, second) = each(
+    ("record N1 CALL H 20", "publish s", "publish t"),
+    ("record N1 CALL H 20", "publish s", "record N2 CALL H 1"),
+    ("record N1 CALL H 20;withdraw N1", "close", "record N2 CALL H 1"),
+  )
+  with_day(earlier.split(';').list(), () => {
     check_concurrent("day {first}", "day {second}", reads: reads)
   })
 }
@@ -393,55 +407,81 @@ test "of two different openings at once, one wins" with scenarios {
 type Id = Int where 0 <= it <= 5
 type Amount = Int where 1 <= it <= 4
 type Series = x | y
-type Step = record(Id, Series, Amount) | withdraw(Id) | cancel(Id) | publish | draw | cutoff | crash
-type Stage = waiting | in_lot | assigned | cancelled
+type Holder = ann | bob
+type Seed = red | blue
+type Stage = waiting | in_lot | assigned | withdrawn | cancelled
+
+type Step =
+  | record(Id, Series, Holder, Amount)
+  | withdraw(Id)
+  | cancel(Id)
+  | publish(Seed)
+  | draw
+  | draw_first
+  | cutoff
+  | close
+  | crash
 
 const model_shorts = [("x", "A", 4), ("x", "B", 2), ("x", "C", 0), ("y", "A", 1), ("y", "B", 3)]
 
-data ModelNotice { series: Series, contracts: Int, stage: Stage = :waiting }
+data ModelNotice {
+  series: Series,
+  holder: Holder,
+  contracts: Int,
+  stage: Stage = :waiting,
+  lot: Int,
+}
+
+fn ModelNotice.is_pending(self) -> Bool { @stage is :waiting | :in_lot }
+fn ModelNotice.is_cancelled(self) -> Bool { @stage is :withdrawn | :cancelled }
 
 // The spec in its plainest form. It doesn't say which accounts are drawn.
 data Model {
   notices: Map<Int, ModelNotice> = Map(),
-  lots: Int = 0,
+  seeds: List<Seed> = [],
   awaits_draw: Bool = false,
   is_past_cutoff: Bool = false,
+  is_closed: Bool = false,
 }
 
 // Returns whether the command should succeed.
 fn Model.step(edit self, step: Step) -> Bool {
   match step {
-    :record(id, series, contracts) => {
+    :record(id, series, holder, contracts) => {
       if @notices.get(id) is some(had) {
-        return had.series == series and had.contracts == contracts and had.stage is not :cancelled
+        return (had.series, had.holder, had.contracts) == (series, holder, contracts)
+          and not had.is_cancelled()
       }
 
-      exercised = @notices.values()
-        .filter(other => other.series == series and other.stage is not :cancelled)
-        .sum(other => other.contracts)
-      short = model_shorts.filter(row => row.0 == series.name).sum(row => row.2)
-      if @is_past_cutoff or exercised + contracts > short { return false }
-      @notices[id] = ModelNotice { series, contracts }
+      exercised = @total(series, other => not other.is_cancelled())
+      if @is_past_cutoff or exercised + contracts > short_interest(series) { return false }
+      @notices[id] = ModelNotice { series, holder, contracts, lot: @seeds.size + 1 }
     }
     :withdraw(id) | :cancel(id) => {
       edit notice = @notices.get(id) else return false
-      if notice.stage is :cancelled { return true }
+      if notice.is_cancelled() { return true }
       if notice.stage is :assigned or (step is :withdraw(_) and @is_past_cutoff) { return false }
-      notice.stage = :cancelled
+      notice.stage = if step is :withdraw(_) { :withdrawn } else { :cancelled }
     }
-    :publish => {
-      if @awaits_draw { return true }  // The seed is always the same, so this is a repeat.
+    :publish(seed) => {
+      if @awaits_draw { return @seeds.last() == seed }
       if not @notices.any((_, notice) => notice.stage is :waiting) { return false }
       @advance(:waiting, :in_lot)
-      @lots += 1
+      @seeds.push(seed)
       @awaits_draw = true
     }
-    :draw => {
+    :draw | :draw_first => {
+      if step is :draw_first and @seeds.size > 1 { return true }
       @advance(:in_lot, :assigned)
       @awaits_draw = false
-      return @lots > 0
+      return @seeds.size > 0
     }
     :cutoff => @is_past_cutoff = true
+    :close => {
+      if not @can_close() { return false }
+      @is_past_cutoff = true
+      @is_closed = true
+    }
     :crash => {}
   }
 
@@ -454,39 +494,110 @@ fn Model.advance(edit self, from: Stage, to: Stage) {
   }
 }
 
+fn Model.can_close(self) -> Bool {
+  not @awaits_draw and not @notices.any((_, notice) => notice.is_pending())
+}
+
+fn Model.total(self, series: Series, counts: fn(ModelNotice) -> Bool) -> Int {
+  @notices.values()
+    .filter(notice => notice.series == series and counts(notice))
+    .sum(notice => notice.contracts)
+}
+
+fn short_interest(series: Series) -> Int {
+  model_shorts.filter(row => row.0 == series.name).sum(row => row.2)
+}
+
 fn play(edit model: Model, step: Step) {
   command = match step {
-    :record(id, series, contracts) => "record {id} {series.name} H {contracts}"
+    :record(id, series, holder, contracts) => "record {id} {series.name} {holder.name} {contracts}"
     :withdraw(id) => "withdraw {id}"
     :cancel(id) => "cancel {id}"
-    :publish => "publish seed"
-    :draw => "draw {model.lots}"
+    :publish(seed) => "publish {seed.name}"
+    :draw => "draw {model.seeds.size}"
+    :draw_first => "draw 1"
     :cutoff => "cutoff"
+    :close => "close"
     :crash => return power_loss()
   }
 
   expect run_command("day {command}").exit_code == if model.step(step) { 0 } else { 1 }
 }
 
-test "any day follows the model, and its printed lists keep the rules" (steps: List<Step>)
-    with scenarios {
-  rows = model_shorts.map(((series, account, short)) => "{series},{account},{short}\n")
+fn expect_reports(model: Model) {
+  var notice_rows = "notice,series,holder,contracts,state\n"
+  for id, notice in model.notices {
+    state = match notice.stage {
+      :waiting => "waiting"
+      :in_lot => "pending in lot {notice.lot}"
+      :assigned => "assigned in lot {notice.lot}"
+      :withdrawn => "cancelled by holder"
+      :cancelled => "cancelled by desk"
+    }
+
+    notice_rows.add("{id},{notice.series.name},{notice.holder.name},{notice.contracts},{state}\n")
+  }
+
+  expect output_of("notices") == notice_rows
+
+  var series_rows = "series,short_interest,assigned,pending,remaining\n"
+  for series in Series.all {
+    short = short_interest(series)
+    assigned = model.total(series, notice => notice.stage is :assigned)
+    pending = model.total(series, notice => notice.is_pending())
+    series_rows.add("{series.name},{short},{assigned},{pending},{short - assigned - pending}\n")
+  }
+
+  expect output_of("series") == series_rows
+
+  phase = if model.is_closed {
+    "closed"
+  } else if model.is_past_cutoff {
+    "past its cutoff"
+  } else {
+    "open"
+  }
+
+  pending = model.notices.count((_, notice) => notice.is_pending())
+  noun = if model.notices.size == 1 { "notice" } else { "notices" }
+  var status = "the day is {phase}, with {pending} of {model.notices.size} {noun} pending\n"
+  for index, seed in model.seeds {
+    state = if model.awaits_draw and index + 1 == model.seeds.size { "published" } else { "drawn" }
+    status.add("lot {index + 1} is {state}, with seed {seed.name}\n")
+  }
+
+  expect output_of("status") == status
+}
+
+test "any day follows the model, and its printed lists keep the rules" (
+  steps: List<Step>,
+  late_steps: List<Step>,
+) with scenarios {
+  rows = model_shorts.reversed().map(((series, account, short)) => "{series},{account},{short}\n")
   with_files(() => {
     expect run_command("day open -", input: "series,account,contracts\n{rows.join("")}").exit_code
       == 0
     var model = Model {}
-    for step in steps { play(edit model, step) }
-    for step in [Step.draw, Step.publish, Step.draw] { play(edit model, step) }
-    _ = output_of("close")
+    for step in steps {
+      // The close that succeeds is left for last, or most days would end before they had begun.
+      if step is :close and model.can_close() { continue }
+      play(edit model, step)
+    }
+
+    expect_reports(model)
+    for step in [Step.draw, Step.publish(:red), Step.draw, Step.close] { play(edit model, step) }
+    expect model.is_closed
+    for step in late_steps { play(edit model, step) }
+    expect_reports(model)
     _ = output_of("verify")
 
     listed = csv.decode<ListedShare>(output_of("assignments"), ',')
     expect listed.all(row => model.notices.has(row.notice))
     for id, notice in model.notices {
       shares = listed.filter(row => row.notice == id)
-      expect shares.all(row => row.series == notice.series.name)
+      expect shares.all(row => row.series == notice.series.name and row.lot == notice.lot)
       expect shares.sum(row => row.contracts)
-        == if notice.stage is :cancelled { 0 } else { notice.contracts }
+        == if notice.is_cancelled() { 0 } else { notice.contracts }
     }
 
     for (series, account, short) in model_shorts {
@@ -496,6 +607,6 @@ test "any day follows the model, and its printed lists keep the rules" (steps: L
   })
 }
 
-data ListedShare { account: Text, series: Text, notice: Int, contracts: Int }
+data ListedShare { account: Text, series: Text, notice: Int, lot: Int, contracts: Int }
 
 ListedShare is csv.Csv
