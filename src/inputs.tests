@@ -15,6 +15,11 @@ test "a bad row is reported by its line" {
   panic("{row} was accepted")
 }
 
+expect parse_positions("{header}S,A,0\nS,A,{each(0, 5)}\n") fails BadInput { .. }
+
+expect parse_notices("holder,contracts,series,notice\nAnn,3,S,N1\n")
+  == [Notice { id: "N1", series: "S", holder: "Ann", contracts: 3 }]
+
 expect parse_positions(each("", header, "series,account\nS,A\n")) fails BadInput { .. }
 
 test "damaged input is read or refused, without a panic" (position: u16, new_byte: u8?) {

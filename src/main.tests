@@ -104,6 +104,55 @@ test "a file with no header is malformed, even if it has one line or none" with 
   })
 }
 
+test "a file that isn't UTF-8 is refused, since two of its names could be read as one"
+    with scenarios {
+  with_day([], () => {
+    latin_1: [u8] = [0xe9]
+    expect run_command("day record-all -", input: concat([notices, "M3,PUT,Ren", latin_1, ",1\n"]))
+      == CommandResult { exit_code: 2, stderr: "ledger: the input isn't UTF-8\n" }
+  })
+}
+
+test "record-all exits with 1 wherever the refused notice is" with scenarios {
+  refused = each(0..4)
+  rows = List.filled_by(4, at => "M{at},CALL,H,{if at == refused { 101 } else { 1 }}\n")
+  with_day([], () => {
+    input = "notice,series,holder,contracts\n{rows.join("")}"
+    expect run_command("day record-all -", input: input).exit_code == 1
+  })
+}
+
+test "assignments are sorted and filtered by exact names, which are printed as given"
+    with scenarios {
+  with_files(() => {
+    shorts = "series,account,contracts\nY,A,2\nX,A,1\nX,AB,1\nX,a,1\nX,=1+1,1\n"
+    expect run_command("day open -", input: shorts).exit_code == 0
+    for command in ["record N3 Y H 1", "record N2 X H 4", "publish s", "draw 1"] {
+      _ = output_of(command)
+    }
+
+    for command in ["record N1 Y H 1", "publish s", "draw 2"] { _ = output_of(command) }
+
+    header = "account,series,notice,lot,contracts\n"
+    expect output_of("assignments")
+      == "{header}=1+1,X,N2,1,1\nA,X,N2,1,1\nA,Y,N3,1,1\nA,Y,N1,2,1\nAB,X,N2,1,1\na,X,N2,1,1\n"
+    expect output_of("assignments --account A --lot 1") == "{header}A,X,N2,1,1\nA,Y,N3,1,1\n"
+  })
+}
+
+test "only a published lot's own number draws it" with scenarios {
+  with_day(["record N1 CALL H 20", "publish s"], () => {
+    expect_refusal("draw {each(-1, 0, 2)}", "that lot hasn't been published")
+    expect output_of("status").ends_with("lot 1 is published, with seed s\n")
+  })
+}
+
+test "a folder that can't be made exits with 3" with scenarios {
+  with_files(() => {
+    expect run_command("notices.csv/day open positions.csv").exit_code == 3
+  })
+}
+
 test "a whole day, in two lots" with scenarios {
   with_day(["record N1 CALL Ann 20", "record N2 PUT Bob 5", "record N3 CALL Cy 7"], () => {
     expect_refusal("draw 1", "that lot hasn't been published")

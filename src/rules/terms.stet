@@ -55,3 +55,4 @@ pub type Refusal =
 
 expect is_name("XYZ   270115C00050000") and is_name("Zoë")
 expect not is_name(each("", " A1", "A1 ", "A1\u{a0}", "A\n1", "A\u{1b}[0m"))
+expect not is_name(each("A\u{7f}1", "A\u{9b}1", "A\u{202e}1"))
