@@ -63,11 +63,15 @@ pub fn update<E>(folder: Path, work: fn(edit Change) fails E) -> Day {
 // This opens the log as a writer does, which syncs any record that a killed run left unsynced.
 // Otherwise a report could show an assignment that a power failure then takes back.
 pub fn load(folder: Path) -> Day fails error.Error | io.Error | Refusal {
+  claim if succeeds { replay_and_append returned _ }
+
   update(folder, (edit _change) => {})
 }
 
 // Replays the day without writing anything, and shows `inspect` each change and the day before it.
 pub fn audit(folder: Path, inspect: fn(Day, [Event])) {
+  claim before wal.read(_, _, _) { io.lock returned _ }
+
   check_exists(folder)
   _lock = io.lock("{folder}/", shared: true)
   var day = Day.new()
@@ -88,6 +92,14 @@ fn check_not_lost(folder: Path) {
 }
 
 fn replay_and_append<E>(folder: Path, work: fn(edit Change) fails E) -> Day {
+  claim before wal.open_blocking(_, _, _) { io.lock returned _ }
+  claim if succeeds {
+    wal.BlockingLog.repair returned true and wal.BlockingLog.append never failed
+  }
+
+  // A checkpoint would replace the audit trail.
+  claim wal.BlockingLog.checkpoint_if_due never called
+
   _lock = io.lock("{folder}/")
   check_not_lost(folder)
   var day = Day.new(), is_sealed = true

@@ -53,6 +53,46 @@ test "damage to the latest change is an error, and doesn't undo it" {
   expect load("day") fails error.Error { cause: :damaged, .. }
 }
 
+test "a change that's only been shown in a report is sealed too" {
+  open_day()
+  append_raw(bytes.encode(Record { events: [notice("N1", 2)] }))
+  expect load("day").entries.has("N1")
+
+  edit file = Fs.files["day/journal.0"]
+  at = file.find_bytes("the holder") else panic("the notice was saved")
+  file[at] = 'T'
+  expect load("day") fails error.Error { cause: :damaged, .. }
+}
+
+test "a report, a repeat or a refusal adds nothing to the journal" {
+  open_day()
+  _ = update("day", (edit change) => change.apply(notice("N1", 2)))
+  saved = count_records()
+
+  _ = load("day")
+  _ = update("day", (edit change) => change.apply(notice("N1", 2)))
+  _ = update("day", (edit change) => {
+    change.apply(notice("N2", 4)) catch _ {}
+  })
+
+  open_day()
+  expect count_records() == saved
+}
+
+test "a day that a crash left unopened can't be shown or audited, but can be opened" {
+  expect create("day", (edit _change) => {}) fails Refusal.not_open
+  expect load("day") fails Refusal.not_open
+  expect audit("day", (_, _) => {}) fails Refusal.not_open
+  open_day()
+  expect load("day").phase == :open
+}
+
+test "losing the log's spare file loses nothing" {
+  open_day()
+  io.remove("day/journal.1")
+  expect load("day").phase == :open
+}
+
 test "a record that can't be read, or that breaks the rules, is damage" {
   open_day()
   append_raw(each(copy "junk".bytes, bytes.encode(Record { events: [notice("N1", 6)] })))
@@ -62,4 +102,14 @@ test "a record that can't be read, or that breaks the rules, is damage" {
 fn append_raw(record: [u8]) {
   var log = wal.open_blocking("day", log_name, _ => true)
   log.append(record)
+}
+
+fn count_records() -> Int {
+  var count = 0
+  wal.read("day", log_name, _ => {
+    count += 1
+    true
+  })
+
+  count
 }
