@@ -38,14 +38,33 @@ Each unassigned short contract in a series is a ticket, and the tickets are line
 A run takes longer as its journal grows. With 200,000 positions and 100,000 notices for 10 million contracts, each command took under 2 seconds. With 2 million positions and a million notices, the slowest took 30 seconds and 3.5 GB. A draw also takes time for each contract: 300 million among 100,000 accounts took 90 seconds.
 
 ## What's proved, and what's tested
+Each proof is about calls that finish. That none panics or runs forever is only tested.
+
 **Proved,** of any day that the rules in src/rules can reach, whether by commands or by replay:
 - No account's shares of a series' notices add up to more than it was short when the day opened.
-- An assigned notice is assigned in full. Once a notice is assigned or cancelled, that never changes. No notice is forgotten, and a closed day has none pending.
+- An assigned notice is assigned in full. Once a notice is assigned or cancelled, that never changes. No notice is forgotten, no drawn lot leaves one of its own pending, and a closed day has none pending.
 - A series' assigned contracts add up to those of its notices that have ended and weren't cancelled, which at the close is all that weren't cancelled.
-- Before the cutoff, a notice with a new id in a known series is accepted exactly when it fits in the short interest that's neither assigned nor pending.
 - A notice is assigned only in a lot whose seed is published, and a published seed never changes.
-- An event that's refused changes nothing.
+- Neither the cutoff nor the close can be undone.
 
-**Checked on every draw and replay:** that the lot's shares cover the notice and fit the accounts. The first three rules above rest on that check. A draw that failed it would stop with nothing saved.
+**Proved of each event** that a command hands to the day. src/rules/rulebook.stet has the exact rules.
+- Before the cutoff, a notice with a new id in a known series is accepted exactly when it fits in the short interest that's neither assigned nor pending.
+- A withdrawal is accepted exactly when the notice is pending and the cutoff hasn't come, and the desk's cancellation whenever it's pending. With no lot left to draw, `publish` is accepted exactly when a notice is pending, and an open day's `close` exactly when none is.
+- An accepted event records or ends only the notice that it names, and one that's refused changes nothing.
+- An event is taken for a repeat exactly when the day already shows it, which for a notice means the same id, series, holder and size, and not cancelled. A repeat succeeds and changes nothing. Any other event that succeeds is added to the change that's to be saved.
 
-**Only tested:** that a draw always passes that check, is fair, and comes out the same from the same seed and journal (the compiler does keep the rules from files, clocks and outside randomness); that kills, power failures and failing disks lose nothing that was reported and leave no command half done; that simultaneous commands take turns; and reading the arguments and CSV files, recognizing a repeated command, and printing the lists.
+**Proved of the lot:**
+- A draw assigns each of its lot's pending notices in full, never runs out of tickets, and gives only events that the day accepts.
+- Each notice's generator is made from its lot's own seed and number.
+- Of the numbers below the count of tickets, each account is picked by exactly as many as it has contracts unassigned.
+- `verify`'s comparison passes a saved draw exactly when it's what the lot gives on the day just before it. It uses the same code as `draw`, so it finds a rigged journal, and not a mistake in the lot.
+
+**Proved of the command:** that it exits with 3 if its work was done but its output was lost; that the journal is opened only after the folder's lock was taken; that nothing is reported as done after a failed write to the journal; and that `verify` does nothing to files but read and lock them.
+
+**Checked on every replay:** each saved event goes through the rules again, so a journal that breaks them can't be opened. Only `verify` compares its assignments with the seed.
+
+**Only tested:**
+- That a draw is fair, follows "The lot" to the last ticket, and comes out the same from the same seed and journal. The proofs leave out how the generator is seeded and used, and the order of the accounts. (The compiler does keep the rules from files, clocks and outside randomness.)
+- That a change is saved and replayed as it was made, and that the first release's journals still open.
+- That kills, power failures and failing disks lose nothing that was reported and leave no command half done, that a damaged or missing journal is an error, and that simultaneous commands take turns.
+- Reading the arguments and CSV files, turning each command into its events, recognizing a repeated `draw`, printing the lists, and the other exit codes.

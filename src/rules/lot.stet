@@ -25,6 +25,8 @@ pub fn draw(day: Day) -> List<Event> fails Refusal {
       and in_lot.has(notice_id)
   }
 
+  // Each of the lot's pending notices is assigned in full, and no account gets more than it has
+  // left.
   claim succeeds == (day.undrawn is not none)
   claim if succeeds and day.undrawn is some(in_lot) {
     result.last() is some(:end_lot)
@@ -88,7 +90,7 @@ spec fn drawn_from(book: Book, account: Name, events: [Event]) -> Int {
   events.sum(event => rulebook.share_in(event, book, account))
 }
 
-// A published lot can always be drawn: the day accepts every event of its draw, and the lot ends.
+// The day accepts every event that `draw` gives for its published lot, and the lot then ends.
 // Nothing calls this. It's here for its claim, which needs calls that edit the day.
 pub fn accepts_its_draw(before: Day) -> Bool {
   require before.undrawn is not none
