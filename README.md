@@ -47,7 +47,7 @@ Each proof is about calls that finish. That none panics or runs forever is only 
 - A notice is assigned only in a lot whose seed is published, and a published seed never changes.
 - Neither the cutoff nor the close can be undone.
 
-**Proved of each event** that a command hands to the day. src/rules/rulebook.stet has the exact rules.
+**Proved of each event** that a command hands to the day, where "accepted" leaves repeats aside. src/rules/rulebook.stet has the exact rules.
 - Before the cutoff, a notice with a new id in a known series is accepted exactly when it fits in the short interest that's neither assigned nor pending.
 - A withdrawal is accepted exactly when the notice is pending and the cutoff hasn't come, and the desk's cancellation whenever it's pending. With no lot left to draw, `publish` is accepted exactly when a notice is pending, and an open day's `close` exactly when none is.
 - An accepted event records or ends only the notice that it names, and one that's refused changes nothing.
@@ -59,7 +59,7 @@ Each proof is about calls that finish. That none panics or runs forever is only 
 - Of the numbers below the count of tickets, each account is picked by exactly as many as it has contracts unassigned.
 - `verify`'s comparison passes a saved draw exactly when it's what the lot gives on the day just before it. It uses the same code as `draw`, so it finds a rigged journal, and not a mistake in the lot.
 
-**Proved of the command:** that it exits with 3 if its work was done but its output was lost; that the journal is opened only after the folder's lock was taken; that nothing is reported as done after a failed write to the journal; and that `verify` does nothing to files but read and lock them.
+**Proved of the command:** that it exits with 3 if its work was done but its output was lost; that the journal is opened only after the folder's lock was taken; that src/store passes on any failure to append to it; and that `verify` does nothing to files but read and lock them.
 
 **Checked on every replay:** each saved event goes through the rules again, so a journal that breaks them can't be opened. Only `verify` compares its assignments with the seed.
 
