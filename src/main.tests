@@ -396,6 +396,28 @@ test "a day whose journal is gone can't be opened afresh, and assigned twice" wi
   })
 }
 
+type Loss = cut_short | zeroed_end | emptied
+
+test "a journal that has lost a reported draw stops every command with 3" with scenarios {
+  command = each("status", "verify", "open positions.csv", "withdraw N1")
+  with_day(["record N1 PUT H 5", "publish the-seed", "draw 1"], () => {
+    saved = read_file_bytes("day/journal.0") else panic("the day has a journal")
+    seed_at = saved.find_bytes("the-seed") else panic("the seed was saved")
+    kept = saved[..seed_at + 40]
+    match each(Loss.all) {
+      :cut_short => write_file("day/journal.0", kept)
+      :zeroed_end => write_file("day/journal.0", kept + List.filled(saved.size - kept.size, u8(0)))
+      :emptied => for file in ["day/journal.0", "day/journal.1"] { write_file(file, "") }
+    }
+
+    // The first run tidies the log's broken end away, which mustn't make it pass for whole.
+    for _ in 0..2 {
+      ran = run_command("day {command}")
+      expect ran.exit_code == 3 and ran.stdout == ""
+    }
+  })
+}
+
 test "whatever fails, a command is done in full or not at all" with scenarios {
   set_time_limit(120s)
   write = each(Write.all)
