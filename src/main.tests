@@ -681,3 +681,61 @@ test "any day follows the model, and its printed lists keep the rules" (
 data ListedShare { account: Text, series: Text, notice: Int, lot: Int, contracts: Int }
 
 ListedShare is csv.Csv
+
+type DayFile = first_log | second_log
+
+table DayFile.path(self) -> Str {
+  :first_log  => "day/journal.0"
+  :second_log => "day/journal.1"
+}
+
+// What a bad disk or a bad copy may do to a file. A place is in 256ths of what's been written.
+type Harm = remove | cut(at: u8) | zero(from: u8) | put_back_older
+
+fn harm_file(path: Str, harm: Harm, older: [u8]) {
+  saved = read_file_bytes(path) else return
+  written = saved.find_last_where(byte => byte != 0) else 0
+  match harm {
+    :remove => remove_file(path)
+    :cut(at) => write_file(path, saved[..written * at / 256])
+    :zero(from) => {
+      kept = saved[..written * from / 256]
+      write_file(path, kept + List.filled(saved.size - kept.size, u8(0)))
+    }
+    :put_back_older => write_file(path, older)
+  }
+}
+
+fn day_files() -> List<List<u8>> {
+  DayFile.all.map(file => read_file_bytes(file.path()) else panic("a day has all its files"))
+}
+
+test "whatever its files lose, a day answers as it did before, or exits with 3" (
+  steps: List<Step>,
+  late_steps: List<Step>,
+  harms: List<(DayFile, Harm)>,
+) with scenarios {
+  rows = model_shorts.map(((series, account, short)) => "{series},{account},{short}\n")
+  input = "series,account,contracts\n{rows.join("")}"
+  commands = ["day verify"] + reads + ["day open -"] + reads
+  with_files(() => {
+    expect run_command("day open -", input: input).exit_code == 0
+    var model = Model {}
+    for step in steps { play(edit model, step) }
+    older = day_files()
+    for step in late_steps { play(edit model, step) }
+
+    // The files are put back, so that the commands for `answers` can't have helped them.
+    whole = day_files()
+    answers = commands.map(command => run_command(command, input: input))
+    expect answers.all(answer => answer.exit_code == 0)
+    for file in DayFile.all { write_file(file.path(), whole[Int(file)]) }
+
+    for (file, harm) in harms.first_items(3) { harm_file(file.path(), harm, older[Int(file)]) }
+    for at, command in commands {
+      ran = run_command(command, input: input)
+      expect (ran.exit_code, ran.stdout) == (0, answers[at].stdout)
+        or (not harms.is_empty() and (ran.exit_code, ran.stdout) == (3, ""))
+    }
+  })
+}
