@@ -5,6 +5,7 @@ pub module
 import bytes { Bytes }
 import error
 import io
+import json { Json }
 import rules/day { Day, Event }
 import rules/rulebook
 import rules/terms { Refusal }
@@ -15,6 +16,15 @@ const log_name = "journal"
 // Opening a log that's missing or half made starts a new one, which only `create` may do. So this
 // file is saved once the log has been made, and before anything is written to it.
 const marker_name = "started"
+
+// A log that has lost its end looks just like one that a crash tore. So the marker counts the
+// changes that may have been reported, and a log with fewer isn't used.
+data Marker { changes: Size }
+
+Marker is Json { is_saved = true }
+
+// What the marker held in releases that kept no count.
+const uncounted_marker = "This folder holds a clearing day's journal.\n"
 
 // All the events of one change are in one record, so a crash keeps all of them or none.
 data Record { events: List<Event> }
@@ -49,7 +59,7 @@ pub fn create<E>(folder: Path, work: fn(edit Change) fails E) -> Day {
   io.make_folders(folder)
   replay_and_append(folder, (edit change) => {
     work(edit change)
-    io.save("{folder}/{marker_name}", "This folder holds a clearing day's journal.\n")
+    if not io.exists("{folder}/{marker_name}") { save_marker(folder, 0) }
   })
 }
 
@@ -71,12 +81,15 @@ pub fn load(folder: Path) -> Day fails error.Error | io.Error | Refusal {
 // Replays the day without writing anything, and shows `inspect` each change and the day before it.
 pub fn audit(folder: Path, inspect: fn(Day, [Event])) {
   claim before wal.read(_, _, _) { io.lock returned _ }
+  claim if succeeds { check_complete returned _ }
 
   check_exists(folder)
   _lock = io.lock("{folder}/", shared: true)
-  var day = Day.new()
-  wal.read(folder, log_name, record => replay(edit day, record, inspect))
-  if day.phase is :not_open { fail Refusal.not_open }
+  counted = read_marker(folder)
+  var history = History {}
+  wal.read(folder, log_name, record => history.replay(record, inspect))
+  check_complete(history.changes, counted)
+  if history.day.phase is :not_open { fail Refusal.not_open }
 }
 
 fn check_exists(folder: Path) {
@@ -91,49 +104,84 @@ fn check_not_lost(folder: Path) {
   }
 }
 
+// Returns how many changes the log is known to have had.
+fn read_marker(folder: Path) -> Size {
+  saved = io.read("{folder}/{marker_name}") catch io.Error { reason: :missing, .. } { return 0 }
+  if saved == uncounted_marker.bytes { return 0 }
+  marker = json.decode_saved<Marker>(saved) catch _ {
+    fail error.other("this day's `started` file is damaged, so restore its folder from a backup")
+  }
+
+  marker.changes
+}
+
+fn save_marker(folder: Path, changes: Size) {
+  io.save("{folder}/{marker_name}", "{json.encode(Marker { changes })}\n")
+}
+
+// A crash can leave the log ahead of the marker, but never behind it.
+fn check_complete(found: Size, counted: Size) {
+  if found < counted {
+    fail error.other(
+      "this day's journal has only {found} of its {counted} changes, so restore its folder from a backup"
+    )
+  }
+}
+
 fn replay_and_append<E>(folder: Path, work: fn(edit Change) fails E) -> Day {
   claim before wal.open_blocking(_, _, _) { io.lock returned _ }
   claim if succeeds {
     wal.BlockingLog.repair returned true and wal.BlockingLog.append never failed
   }
 
+  claim if succeeds { check_complete returned _ }
+  claim before wal.BlockingLog.append(_, _) { check_complete returned _ }
+
   // A checkpoint would replace the audit trail.
   claim wal.BlockingLog.checkpoint_if_due never called
 
   _lock = io.lock("{folder}/")
   check_not_lost(folder)
-  var day = Day.new(), is_sealed = true
+  counted = read_marker(folder)
+  var history = History {}, is_sealed = true
   var log = wal.open_blocking(folder, log_name, record => {
-    replay(edit day, record, (_, events) => is_sealed = events.is_empty())
+    history.replay(record, (_, events) => is_sealed = events.is_empty())
   })
 
+  check_complete(history.changes, counted)
   if not log.repair() {
     fail error.other("the disk has no room to recover the journal")
   }
 
-  var change = Change { day }
+  var change = Change { day: take history.day }
   work(edit change)
 
   // A crash during `create` can leave a journal with nothing in it.
   if change.day.phase is :not_open { fail Refusal.not_open }
   if not change.events.is_empty() {
     log.append(bytes.encode(Record { events: take change.events }))
+    history.changes += 1
     is_sealed = false
   }
 
   // The log takes damage to its last record for a torn write, and drops that record. With an empty
-  // one behind it, damage to a change that was reported is an error instead.
+  // one behind it, a reported change that's damaged stays in the file, where it may be mended.
   if not is_sealed { log.append(bytes.encode(Record { events: [] })) }
+  if history.changes > counted { save_marker(folder, history.changes) }
 
   take change.day
 }
 
+// The day as far as it's been replayed, and how many changes made it.
+type History { day: Day = Day.new(), changes: Size = 0 }
+
 // The rules check each event again, so a journal that breaks them can't be opened.
-fn replay(edit day: Day, saved: [u8], inspect: fn(Day, [Event])) -> Bool {
+fn History.replay(edit self, saved: [u8], inspect: fn(Day, [Event])) -> Bool {
   record = bytes.try_decode<Record>(saved) else return false
-  inspect(day, record.events)
+  inspect(@day, record.events)
+  if not record.events.is_empty() { @changes += 1 }
   for event in take record.events {
-    day.apply(event) catch _ { return false }
+    @day.apply(event) catch _ { return false }
   }
 
   true

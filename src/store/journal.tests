@@ -64,6 +64,30 @@ test "a change that's only been shown in a report is sealed too" {
   expect load("day") fails error.Error { cause: :damaged, .. }
 }
 
+test "a change that's only been shown in a report is counted too, even in an older day" {
+  open_day()
+  if each(false, true) {
+    io.save("day/started", "This folder holds a clearing day's journal.\n")
+  }
+
+  older = copy Fs.files["day/journal.0"]
+  append_raw(bytes.encode(Record { events: [notice("N1", 2)] }))
+  expect load("day").entries.has("N1")
+
+  Fs.files["day/journal.0"] = older
+  expect load("day") fails error.Error { .. }
+}
+
+test "opening a day again doesn't forget how many changes it has had" {
+  open_day()
+  older = copy Fs.files["day/journal.0"]
+  _ = update("day", (edit change) => change.apply(notice("N1", 2)))
+  open_day()
+
+  Fs.files["day/journal.0"] = older
+  expect load("day") fails error.Error { .. }
+}
+
 test "a report, a repeat or a refusal adds nothing to the journal" {
   open_day()
   _ = update("day", (edit change) => change.apply(notice("N1", 2)))
