@@ -418,6 +418,23 @@ test "a journal that has lost a reported draw stops every command with 3" with s
   })
 }
 
+test "a copy that stopped before its last file doesn't pass for a whole day, or for none"
+    with scenarios {
+  command = each("status", "verify", "open positions.csv", "withdraw N1")
+  with_day(["record N1 PUT H 5", "publish s"], () => {
+    before_draw = read_file_bytes("day/journal.0") else panic("the day has a journal")
+    _ = output_of("draw 1")
+    write_file("day/journal.0", before_draw)
+    remove_file("day/started")
+    if each(false, true) { remove_file("day/journal.1") }
+
+    for _ in 0..2 {
+      ran = run_command("day {command}")
+      expect ran.exit_code == 3 and ran.stdout == ""
+    }
+  })
+}
+
 test "whatever fails, a command is done in full or not at all" with scenarios {
   set_time_limit(120s)
   write = each(Write.all)
