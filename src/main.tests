@@ -699,11 +699,12 @@ data ListedShare { account: Text, series: Text, notice: Int, lot: Int, contracts
 
 ListedShare is csv.Csv
 
-type DayFile = first_log | second_log
+type DayFile = first_log | second_log | marker
 
 table DayFile.path(self) -> Str {
   :first_log  => "day/journal.0"
   :second_log => "day/journal.1"
+  :marker     => "day/started"
 }
 
 // What a bad disk or a bad copy may do to a file. A place is in 256ths of what's been written.
@@ -748,7 +749,14 @@ test "whatever its files lose, a day answers as it did before, or exits with 3" 
     expect answers.all(answer => answer.exit_code == 0)
     for file in DayFile.all { write_file(file.path(), whole[Int(file)]) }
 
-    for (file, harm) in harms.first_items(3) { harm_file(file.path(), harm, older[Int(file)]) }
+    for (file, harm) in harms.first_items(3) {
+      // With an older log, this would make a sound day, which no program could tell from ours.
+      if file is :marker and harm is :put_back_older { continue }
+      harm_file(file.path(), harm, older[Int(file)])
+    }
+
+    // And a folder that has lost all its files is a new one.
+    if DayFile.all.all(file => read_file_bytes(file.path()) is none) { return }
     for at, command in commands {
       ran = run_command(command, input: input)
       expect (ran.exit_code, ran.stdout) == (0, answers[at].stdout)
