@@ -24,5 +24,6 @@
 - Names are compared exactly. They can't be empty, begin or end with a space, or have control characters. They're printed as given, with no guard against a spreadsheet reading one as a formula.
 - A positions file needs at least one row, and can't list an account twice in a series. A position may be 0. A series' total has to fit in a signed 64-bit integer.
 - One malformed row rejects a whole file, and so does a missing header, even in an empty file. A notices file may have a header and no rows.
-- A journal that's damaged, missing or short of a change that was reported is an error. Only a torn last write, which was never reported, is dropped. The file `started` counts the changes, so back up and restore a day's whole folder, while no command is running. A day from an earlier release has no count until a command other than `verify` succeeds on it.
+- A journal that's damaged, missing or short of a change that was reported is an error. Only a torn last write, which was never reported, is dropped.
+- The file `started` counts a day's changes, and it's an error for it to be missing or unreadable. So back up and restore a day's whole folder, while no command is running. To carry on from what's left of a journal instead, write `{"changes":1}` in that file. A day from an earlier release counts only its opening, until a command other than `verify` succeeds on it.
 - `verify` only reads. Every other command needs to write to the folder, since it may have to recover from a crash. The journal's files are private to the user who opened the day.

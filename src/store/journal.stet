@@ -13,8 +13,7 @@ import server/wal
 
 const log_name = "journal"
 
-// Opening a log that's missing or half made starts a new one, which only `create` may do. So this
-// file is saved once the log has been made, and before anything is written to it.
+// This file is saved before the log is made, so a log that's found without it has lost it.
 const marker_name = "started"
 
 // A log that has lost its end looks just like one that a crash tore. So the marker counts the
@@ -23,7 +22,7 @@ data Marker { changes: Size }
 
 Marker is Json { is_saved = true }
 
-// What the marker held in releases that kept no count.
+// What the marker held in releases that kept no count. It stands for the day's opening.
 const uncounted_marker = "This folder holds a clearing day's journal.\n"
 
 // All the events of one change are in one record, so a crash keeps all of them or none.
@@ -56,18 +55,25 @@ pub fn Change.apply(edit self, take event: Event) fails Refusal {
 
 // Like `update`, but makes the folder and the journal if they're missing.
 pub fn create<E>(folder: Path, work: fn(edit Change) fails E) -> Day {
+  claim before wal.open_blocking(_, _, _) { io.lock returned _ }
+
   io.make_folders(folder)
-  replay_and_append(folder, (edit change) => {
-    work(edit change)
-    if not io.exists("{folder}/{marker_name}") { save_marker(folder, 0) }
-  })
+  _lock = io.lock("{folder}/")
+  counted = read_marker(folder)
+  if counted == 0 { save_marker(folder, 0) }
+  replay_and_append(folder, counted, work)
 }
 
 // Replays the day and lets `work` change it. Once this returns, everything in the resulting day is
 // on disk, so it's safe to report. If `work` fails, nothing is saved. Other runs wait their turn.
 pub fn update<E>(folder: Path, work: fn(edit Change) fails E) -> Day {
+  claim before wal.open_blocking(_, _, _) { io.lock returned _ }
+
   check_exists(folder)
-  replay_and_append(folder, work)
+  _lock = io.lock("{folder}/")
+  counted = read_marker(folder)
+  check_started(folder, counted)
+  replay_and_append(folder, counted, work)
 }
 
 // This opens the log as a writer does, which syncs any record that a killed run left unsynced.
@@ -86,28 +92,41 @@ pub fn audit(folder: Path, inspect: fn(Day, [Event])) {
   check_exists(folder)
   _lock = io.lock("{folder}/", shared: true)
   counted = read_marker(folder)
+  check_started(folder, counted)
   var history = History {}
   wal.read(folder, log_name, record => history.replay(record, inspect))
   check_complete(history.changes, counted)
-  if history.day.phase is :not_open { fail Refusal.not_open }
+}
+
+fn has_log(folder: Path) -> Bool {
+  io.exists("{folder}/{log_name}.0") or io.exists("{folder}/{log_name}.1")
 }
 
 fn check_exists(folder: Path) {
-  if not io.exists("{folder}/{marker_name}") { fail Refusal.not_open }
+  if not has_log(folder) and not io.exists("{folder}/{marker_name}") { fail Refusal.not_open }
 }
 
-// If both of the log's files were lost, opening it would start the day again without a word.
-fn check_not_lost(folder: Path) {
-  has_log = io.exists("{folder}/{log_name}.0") or io.exists("{folder}/{log_name}.1")
-  if not has_log and io.exists("{folder}/{marker_name}") {
-    fail error.other("this day's journal is missing, so restore its folder from a backup")
-  }
+// A crash during `create` can leave a log that's missing, half made or empty. Opening it would
+// start a new one, which only `create` may do.
+fn check_started(folder: Path, counted: Size) {
+  if counted > 0 { return }
+  var has_record = false
+  wal.read(folder, log_name, _ => {
+    has_record = true
+    true
+  }) catch error.Error { cause: :missing, .. } {}
+
+  if not has_record { fail Refusal.not_open }
 }
 
 // Returns how many changes the log is known to have had.
 fn read_marker(folder: Path) -> Size {
-  saved = io.read("{folder}/{marker_name}") catch io.Error { reason: :missing, .. } { return 0 }
-  if saved == uncounted_marker.bytes { return 0 }
+  saved = io.read("{folder}/{marker_name}") catch io.Error { reason: :missing, .. } {
+    if not has_log(folder) { return 0 }
+    fail error.other("this day's `started` file is missing, so restore its folder from a backup")
+  }
+
+  if saved == uncounted_marker.bytes { return 1 }
   marker = json.decode_saved<Marker>(saved) catch _ {
     fail error.other("this day's `started` file is damaged, so restore its folder from a backup")
   }
@@ -128,8 +147,8 @@ fn check_complete(found: Size, counted: Size) {
   }
 }
 
-fn replay_and_append<E>(folder: Path, work: fn(edit Change) fails E) -> Day {
-  claim before wal.open_blocking(_, _, _) { io.lock returned _ }
+// The caller holds the folder's lock, and has read `counted` under it.
+fn replay_and_append<E>(folder: Path, counted: Size, work: fn(edit Change) fails E) -> Day {
   claim if succeeds {
     wal.BlockingLog.repair returned true and wal.BlockingLog.append never failed
   }
@@ -140,9 +159,10 @@ fn replay_and_append<E>(folder: Path, work: fn(edit Change) fails E) -> Day {
   // A checkpoint would replace the audit trail.
   claim wal.BlockingLog.checkpoint_if_due never called
 
-  _lock = io.lock("{folder}/")
-  check_not_lost(folder)
-  counted = read_marker(folder)
+  if counted > 0 and not has_log(folder) {
+    fail error.other("this day's journal is missing, so restore its folder from a backup")
+  }
+
   var history = History {}, is_sealed = true
   var log = wal.open_blocking(folder, log_name, record => {
     history.replay(record, (_, events) => is_sealed = events.is_empty())
@@ -156,7 +176,6 @@ fn replay_and_append<E>(folder: Path, work: fn(edit Change) fails E) -> Day {
   var change = Change { day: take history.day }
   work(edit change)
 
-  // A crash during `create` can leave a journal with nothing in it.
   if change.day.phase is :not_open { fail Refusal.not_open }
   if not change.events.is_empty() {
     log.append(bytes.encode(Record { events: take change.events }))

@@ -78,6 +78,13 @@ test "a change that's only been shown in a report is counted too, even in an old
   expect load("day") fails error.Error { .. }
 }
 
+test "an older day whose log was emptied can't be opened afresh" {
+  open_day()
+  io.save("day/started", uncounted_marker)
+  for file in ["day/journal.0", "day/journal.1"] { Fs.files[file] = [] }
+  expect open_day() fails error.Error { .. }
+}
+
 test "opening a day again doesn't forget how many changes it has had" {
   open_day()
   older = copy Fs.files["day/journal.0"]
