@@ -8,7 +8,7 @@ import io
 import json { Json }
 import rules/day { Day, Event }
 import rules/rulebook
-import rules/terms { Refusal }
+import rules/terms { Name, Refusal }
 import server/wal
 
 const log_name = "journal"
@@ -46,6 +46,15 @@ pub fn Change.apply(edit self, take event: Event) fails Refusal {
   // The desk is never told that something was done unless the day shows it.
   claim if succeeds and old event is not :assign(_, _) | :end_lot {
     rulebook.is_done(@day, old event)
+  }
+
+  // The day changes by the event that's to be saved, and by nothing else.
+  claim if succeeds and not was_done {
+    @day.phase == rulebook.phase_after(old @day, old event)
+      and rulebook.positions_follow(old @day, old event, @day)
+      and rulebook.totals_follow(old @day, old event, @day)
+      and rulebook.lots_follow(old @day, old event, @day)
+      and every id: Name { rulebook.notice_follows(old @day, old event, @day, id) }
   }
 
   if @day.is_repeat(event) { return }
