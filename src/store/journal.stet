@@ -162,7 +162,9 @@ fn replay_and_append<E>(folder: Path, counted: Size, work: fn(edit Change) fails
     wal.BlockingLog.repair returned true and wal.BlockingLog.append never failed
   }
 
-  claim if succeeds { check_complete returned _ }
+  // Nothing is reported from a log that's short, or added to one, and no failure to count is
+  // hidden.
+  claim if succeeds { check_complete returned _ and io.save never failed }
   claim before wal.BlockingLog.append(_, _) { check_complete returned _ }
 
   // A checkpoint would replace the audit trail.
