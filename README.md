@@ -23,13 +23,13 @@ Build it with `stet release -o out/ledger`, and put out/ on your PATH.
     A,XYZ-C50,N1,1,18
     B,XYZ-C50,N1,1,12
 
-`status`, `notices`, `series` and `assignments [--account NAME] [--lot N]` show the day, `cancel ID` is the desk's own cancellation, and `--help` lists them all. After a crash, run the interrupted command again: one that was already saved prints the same and changes nothing. Commands that run at the same time take turns.
+`status`, `notices`, `series` and `assignments [--account NAME] [--lot N]` show the day, `cancel ID` is the desk's own cancellation, and `--help` lists them all. After a crash, run the interrupted command again: one that was already saved changes nothing and prints the same, though `record-all` may give another reason for a refusal. Commands that run at the same time take turns.
 
 | Exit code | Meaning |
 |-|-|
 | 1 | Refused. For `record-all`, at least one notice was, and the rest are recorded |
 | 2 | A bad argument or input file. Nothing changed |
-| 3 | The journal or the output failed. The change may have been saved, so run it again |
+| 3 | The journal or the output failed. The change may have been saved, so run it again. If the journal is damaged or incomplete, restore the day's whole folder first |
 | 4 | `verify` found a lot that doesn't match its seed |
 
 ## The lot
@@ -55,16 +55,16 @@ Each proof is about calls that finish. That none panics or runs forever is only 
 
 **Proved of the lot:**
 - A draw assigns each of its lot's pending notices in full, never runs out of tickets, and gives only events that the day accepts.
-- Each notice's generator is made from its lot's own seed and number.
+- The code that makes a notice's generator is given its lot's own seed and number, and no others.
 - Of the numbers below the count of tickets, each account is picked by exactly as many as it has contracts unassigned.
-- `verify`'s comparison passes a saved draw exactly when it's what the lot gives on the day just before it. It uses the same code as `draw`, so it finds a rigged journal, and not a mistake in the lot.
+- `verify`'s comparison passes a saved draw exactly when it's what the lot gives on the day just before it. So it finds assignments that were altered. It can't find a mistake in the lot, whose code it shares, or a journal that was rewritten with another seed or other notices. Compare the seeds that `status` shows with those that were announced.
 
-**Proved of the command:** that it exits with 3 if its work was done but its output was lost; that the journal is opened only after the folder's lock was taken; that src/store passes on any failure to append to it; and that `verify` does nothing to files but read and lock them.
+**Proved of the command:** that it exits with 3 if its work was done but its output was lost; that it takes a lock before it opens the journal; that src/store passes on any failure to append to the journal or to save its count of changes; and that `verify` does nothing to files but read and lock them.
 
-**Checked on every replay:** each saved event goes through the rules again, so a journal that breaks them can't be opened. Only `verify` compares its assignments with the seed.
+**Checked on every replay:** each saved event goes through the rules again, so a journal that breaks them can't be opened. Nor can one with fewer changes than the folder's count of them. Only `verify` compares its assignments with the seed.
 
 **Only tested:**
 - That a draw is fair, follows "The lot" to the last ticket, and comes out the same from the same seed and journal. The proofs leave out how the generator is seeded and used, and the order of the accounts. (The compiler does keep the rules from files, clocks and outside randomness.)
 - That a change is saved and replayed as it was made, and that the first release's journals still open.
-- That kills, power failures and failing disks lose nothing that was reported and leave no command half done, that a damaged or missing journal is an error, and that simultaneous commands take turns.
+- That kills, power failures and failing disks lose nothing that was reported and leave no command half done, that a journal that's damaged, cut short or missing is an error, and that simultaneous commands hold the lock and take turns.
 - Reading the arguments and CSV files, turning each command into its events, recognizing a repeated `draw`, printing the lists, and the other exit codes.
