@@ -1,10 +1,16 @@
 # Notes
 
 ## Open questions
-- **May a notice be withdrawn once its lot's seed is published?** Today it may, until the draw or the cutoff, since the spec lets a notice that's taken for assignment be cancelled. But anyone who knows the seed and the journal can work out the draw, and a withdrawal can change where the lot's later notices in that series fall. A desk that wants to rule that out should publish its seeds after the cutoff.
+- **Who chooses the seed?** Today the desk does, after it has seen the notices, so it can try seeds on a copy of the folder and publish one that it likes. Within 300 tries, one spared an account with 40% of a series from all 10 contracts, and `verify` passed. Rule 6 holds only for a seed that nobody could choose, such as a public number that comes out after the cutoff.
+- **Should a day be tied to something outside its folder?** Today an older copy of a whole folder is a sound day. Restoring one takes back the notices and assignments that came after it, with no warning. Ruling that out needs a count of changes that's kept elsewhere.
+- **Should an input file have to show that it's complete?** Today one that's cut off inside its last number is read as it stands, so a notice for 100 is recorded for 1, and one that's cut between rows just has fewer. Positions can't be corrected once the day is open. Requiring a final line break would catch the first, but refuse some valid CSV. A row of totals would catch both.
+- **May a notice be withdrawn once its lot's seed is published?** Today it may, until the draw or the cutoff, since the spec lets a notice that's taken for assignment be cancelled. But anyone who knows the seed and the journal can work out the draw, and a withdrawal can change where the lot's later notices in that series fall. Publishing seeds after the cutoff stops holders from doing that, but the desk's own `cancel` still can.
 - **May a notice be withdrawn after it's assigned, if the cutoff hasn't come?** Today it may not. The accounts have been told, and no notice may be both assigned and cancelled.
 - **When is the cutoff?** The spec gives no time, so it's when the desk runs `cutoff`. It stops new notices as well as withdrawals.
 - **Who else may cancel?** The spec gives withdrawal as an example. So the desk may also cancel a notice that isn't assigned yet, even after the cutoff, as for one that it recorded by mistake.
+- **May a seed be used again?** Today it may. So if a `publish` is retried after someone else has drawn its lot and recorded a notice, it starts another lot, whose seed was known before its notices came. `publish` could name its lot, as `draw` does.
+- **Should `assignments` refuse an account or a lot that it doesn't have?** Today a mistyped account, or a lot that isn't drawn yet, gives an empty list and exit code 0, just as an account with nothing assigned does.
+- **Should names that look alike count as one?** Today `N1`, and `N1` with an invisible character such as a zero-width space, are two notices, and both are exercised. Names with such characters could be refused.
 
 ## Rules that must always hold
 1. No account is assigned more contracts in a series than it was short at the start of the day.
@@ -17,7 +23,7 @@
 
 ## Other rules
 - A lot takes every waiting notice, in all series. A notice that's recorded after a seed is published waits for the next lot.
-- `publish` is refused if no notice is waiting, or if the last lot isn't drawn. A lot has to be drawn even if all its notices were cancelled. The desk chooses the seed, and may use one again.
+- `publish` is refused if no notice is waiting, or if the last lot isn't drawn. A lot has to be drawn even if all its notices were cancelled.
 - `close` doesn't need a `cutoff` first. It's refused while any notice is pending, and never cancels or assigns one itself.
 - A cancelled notice frees its short interest at once. Its id can't be used again that day, even for the same notice. A refused notice isn't journaled, and its id stays free.
 - Recording a notice whose id and details match a live one is a repeat, even within one file or after the cutoff. It succeeds, and exercises nothing more.
