@@ -113,6 +113,35 @@ test "a file that isn't UTF-8 is refused, since two of its names could be read a
   })
 }
 
+const cut_off_input = CommandResult {
+  exit_code: 2,
+  stderr: "ledger: the input doesn't end with a line break, and may be cut off\n",
+}
+
+test "a notice that's cut off isn't recorded, so the whole file can follow" with scenarios {
+  with_day([], () => {
+    cut = "notice,series,holder,contracts\nN1,CALL,Ann,30\nN2,CALL,Bob,1"
+    write_file("cut.csv", cut)
+    expect run_command("day record-all {each("cut.csv", "-")}", input: cut) == cut_off_input
+    expect output_of("notices") == "notice,series,holder,contracts,state\n"
+
+    expect run_command("day record-all -", input: "{cut}0{each("\n", "\r\n")}")
+      == CommandResult { stdout: "notice,result,reason\nN1,recorded,\nN2,recorded,\n" }
+  })
+}
+
+test "a position that's cut off opens no day, so the whole file can follow" with scenarios {
+  with_files(() => {
+    cut = "series,account,contracts\nCALL,A,60\nCALL,B,4"
+    write_file("cut.csv", cut)
+    expect run_command("day open {each("cut.csv", "-")}", input: cut) == cut_off_input
+    expect_refusal("status", "no day has been opened in this folder")
+
+    expect run_command("day open -", input: "{cut}0\n").exit_code == 0
+    expect output_of("series").ends_with("CALL,100,0,0,100\n")
+  })
+}
+
 test "record-all exits with 1 wherever the refused notice is" with scenarios {
   refused = each(0..4)
   rows = List.filled_by(4, at => "M{at},CALL,H,{if at == refused { 101 } else { 1 }}\n")
