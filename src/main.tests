@@ -142,6 +142,69 @@ test "a position that's cut off opens no day, so the whole file can follow" with
   })
 }
 
+type Column = Int where 0 <= it <= 3
+type Sizes = List<u16> where it.size <= 2
+
+// The ways that a program may write the same table.
+data Layout { first_column: Column, is_quoted: Bool, has_crlf: Bool, has_note: Bool }
+
+// A note is a column that the ledger ignores, and has a line break that doesn't end its row.
+fn Layout.row(self, cells: [Text]) -> Text {
+  var written = cells.map(cell => if @is_quoted { "\"{cell}\"" } else { cell })
+  if @has_note { written.push("\"two\nlines\"") }
+  first = @first_column % written.size
+  (written[first..] + written[..first]).join(",") + if @has_crlf { "\r\n" } else { "\n" }
+}
+
+test "wherever an input is cut inside a row, it's rejected and changes nothing" (
+  is_positions: Bool,
+  is_piped: Bool,
+  layout: Layout,
+  sizes: Sizes,
+) with scenarios {
+  var rows: List<List<Text>> = if is_positions {
+    [["series", "account", "contracts"], ["CALL", "Zoë", "10"]]
+  } else {
+    [["notice", "series", "holder", "contracts"], ["M", "CALL", "Zoë", "10"]]
+  }
+
+  for at, size in sizes {
+    rows.push(
+      if is_positions {
+        ["CALL", "A{at}", "{size}"]
+      } else {
+        ["M{at}", "CALL", "H", "{size % 45 + 1}"]
+      }
+    )
+  }
+
+  source = if is_piped { "-" } else { "in.csv" }
+  command = if is_positions { "day open {source}" } else { "day record-all {source}" }
+  with_files(() => {
+    if not is_positions { expect run_command("day open positions.csv").exit_code == 0 }
+    before = DayFile.all.map(file => read_file_bytes(file.path()))
+
+    var whole = List<u8>(), messages = Set<Text>()
+    for cells in rows {
+      row = layout.row(cells)
+      for size in 1..row.size {
+        cut = concat([whole, row.bytes[..size]])
+        write_file("in.csv", cut)
+        ran = run_command(command, input: cut)
+        expect (ran.exit_code, ran.stdout) == (2, "")
+        if not cut.ends_with("\n") { messages.add(ran.stderr) }
+      }
+
+      whole.extend(row)
+    }
+
+    expect DayFile.all.map(file => read_file_bytes(file.path())) == before
+    expect messages.keys() == [cut_off_input.stderr]
+    write_file("in.csv", whole)
+    expect run_command(command, input: whole).exit_code == 0
+  })
+}
+
 test "record-all exits with 1 wherever the refused notice is" with scenarios {
   refused = each(0..4)
   rows = List.filled_by(4, at => "M{at},CALL,H,{if at == refused { 101 } else { 1 }}\n")
