@@ -3,7 +3,6 @@
 ## Open questions
 - **Who chooses the seed?** Today the desk does, after it has seen the notices, so it can try seeds on a copy of the folder and publish one that it likes. Within 300 tries, one spared an account with 40% of a series from all 10 contracts, and `verify` passed. Rule 6 holds only for a seed that nobody could choose, such as a public number that comes out after the cutoff.
 - **Should a day be tied to something outside its folder?** Today an older copy of a whole folder is a sound day. Restoring one takes back the notices and assignments that came after it, with no warning. Ruling that out needs a count of changes that's kept elsewhere.
-- **Should an input file have to show that it's complete?** Today one that's cut off inside its last number is read as it stands, so a notice for 100 is recorded for 1, and one that's cut between rows just has fewer. Positions can't be corrected once the day is open. Requiring a final line break would catch the first, but refuse some valid CSV. A row of totals would catch both.
 - **May a notice be withdrawn once its lot's seed is published?** Today it may, until the draw or the cutoff, since the spec lets a notice that's taken for assignment be cancelled. But anyone who knows the seed and the journal can work out the draw, and a withdrawal can change where the lot's later notices in that series fall. Publishing seeds after the cutoff stops holders from doing that, but the desk's own `cancel` still can.
 - **May a notice be withdrawn after it's assigned, if the cutoff hasn't come?** Today it may not. The accounts have been told, and no notice may be both assigned and cancelled.
 - **When is the cutoff?** The spec gives no time, so it's when the desk runs `cutoff`. It stops new notices as well as withdrawals.
@@ -20,6 +19,7 @@
 5. The same seed and the same journal give the same assignments, and the seed is published before the draw.
 6. The lot is fair: every short contract that's still unassigned has the same chance.
 7. A crash loses nothing that a command reported, and leaves no command half done.
+8. An input that's cut off inside a row never changes a day.
 
 ## Other rules
 - A lot takes every waiting notice, in all series. A notice that's recorded after a seed is published waits for the next lot.

@@ -25,6 +25,8 @@ Build it with `stet release -o out/ledger`, and put out/ on your PATH.
 
 `status`, `notices`, `series` and `assignments [--account NAME] [--lot N]` show the day, `cancel ID` is the desk's own cancellation, and `--help` lists them all. After a crash, run the interrupted command again: one that was already saved changes nothing and prints the same, though `record-all` may give another reason for a refusal. Commands that run at the same time take turns.
 
+An input to `open` or `record-all` has to end with a line break, LF or CRLF. Otherwise it may be cut off, and is rejected whole. A file that's cut between two rows can't be noticed, so compare `series` or the receipts with what was sent.
+
 | Exit code | Meaning |
 |-|-|
 | 1 | Refused. For `record-all`, at least one notice was, and the rest are recorded |
@@ -67,4 +69,5 @@ Each proof is about calls that finish. That none panics or runs forever is only 
 - That a draw is fair, follows "The lot" to the last ticket, and comes out the same from the same seed and journal. The proofs leave out how the generator is seeded and used, and the order of the accounts. (The compiler does keep the rules from files, clocks and outside randomness.)
 - That a change is saved and replayed as it was made, and that the first release's journals still open.
 - That kills, power failures and failing disks lose nothing that was reported and leave no command half done, that a journal that's damaged, cut short or missing is an error, and that simultaneous commands hold the lock and take turns.
+- That an input that's cut off inside a row changes nothing.
 - Reading the arguments and CSV files, turning each command into its events, recognizing a repeated `draw`, printing the lists, and the other exit codes.

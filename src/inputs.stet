@@ -14,6 +14,12 @@ NoticeRow is csv.Csv
 // Reads standard input if there's no path.
 pub fn read_text(path: Path?) -> Text {
   contents = io.reader_or_stdin(path).read_all() catch e { fail BadInput { message: "{e}" } }
+
+  // A row that's cut off may still be valid CSV, with a smaller number or a shorter name.
+  if not contents.ends_with("\n") {
+    fail BadInput { message: "the input doesn't end with a line break, and may be cut off" }
+  }
+
   contents.into_text() else fail BadInput { message: "the input isn't UTF-8" }
 }
 
