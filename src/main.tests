@@ -376,6 +376,37 @@ test "a day from the first release replays, and passes its audit" with scenarios
   })
 }
 
+// A day from a release that let lots share a seed. Lot 1 has the seed "once", lots 2 to 4 have
+// "again", and lot 4 isn't drawn yet. No later release can write it anew.
+const reused_seed_day = embed "golden_reused_seed/"
+
+test "a day that already has one seed on several lots goes on as it would have" with scenarios {
+  with_files(() => {
+    for (name, contents) in reused_seed_day { write_file("day/{name}", contents) }
+    expect output_of("open positions.csv") == "opened the day with 2 series\n"
+    expect output_of("publish again") == "published lot 4 with seed again\n"
+    for command in ["draw 4", "close"] { _ = output_of(command) }
+    expect output_of("verify")
+      == List.filled_by(4, at => "lot {at + 1} matches its seed\n").join("")
+    expect output_of("assignments") == """
+      account,series,notice,lot,contracts
+      A,CALL,N1,1,3
+      A,CALL,N2,2,12
+      A,CALL,N3,3,13
+      A,CALL,N4,4,10
+      B,CALL,N1,1,4
+      B,CALL,N2,2,5
+      B,CALL,N3,3,6
+      B,CALL,N4,4,7
+      C,CALL,N1,1,3
+      C,CALL,N2,2,3
+      C,CALL,N3,3,1
+      C,CALL,N4,4,3
+
+      """
+  })
+}
+
 const reads: List<Text> = ["day status", "day notices", "day assignments", "day series"]
 
 // Each command that writes, with the commands that have to come before it.
