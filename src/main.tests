@@ -299,6 +299,19 @@ test "a whole day, in two lots" with scenarios {
   })
 }
 
+test "a publish that's retried after its draw starts no other lot" with scenarios {
+  with_day(["record N1 CALL Ann 30", "publish 8f3a61", "draw 1"], () => {
+    expect_refusal("publish 8f3a61", "no notices are waiting for a lot")
+    _ = output_of("record N2 CALL Bob 10")
+    expect_refusal("publish 8f3a61", "lot 1 already has that seed")
+    expect output_of("notices").ends_with("N2,CALL,Bob,10,waiting\n")
+
+    expect output_of("publish 8F3A61") == "published lot 2 with seed 8F3A61\n"
+    _ = output_of("record N3 CALL Cy 1")
+    expect_refusal("publish 8f3a61", "the published lot has to be drawn first")
+  })
+}
+
 test "a lot whose notices were all cancelled assigns nothing" with scenarios {
   with_day(["record N1 PUT H 1", "record N2 PUT H 1", "publish s", "cutoff", "cancel N1"], () => {
     expect output_of("notices").ends_with("1,cancelled by desk\nN2,PUT,H,1,pending in lot 1\n")
@@ -404,6 +417,15 @@ test "a day that already has one seed on several lots goes on as it would have" 
       C,CALL,N4,4,3
 
       """
+  })
+}
+
+test "a used seed is refused by the first lot that has it" with scenarios {
+  with_files(() => {
+    for (name, contents) in reused_seed_day { write_file("day/{name}", contents) }
+    for command in ["draw 4", "record N5 CALL H 1"] { _ = output_of(command) }
+    expect_refusal("publish once", "lot 1 already has that seed")
+    expect_refusal("publish again", "lot 2 already has that seed")
   })
 }
 
