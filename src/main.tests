@@ -618,6 +618,7 @@ test "a seed or the close takes its turn with another command" with scenarios {
   (earlier, first, second) = each(
     ("record N1 CALL H 20", "publish s", "publish t"),
     ("record N1 CALL H 20", "publish s", "record N2 CALL H 1"),
+    ("record N1 CALL H 20;publish s;record N2 CALL H 1", "draw 1", "publish s"),
     ("record N1 CALL H 20;withdraw N1", "close", "record N2 CALL H 1"),
   )
   with_day(earlier.split(';').list(), () => {
@@ -641,7 +642,7 @@ type Id = Int where 0 <= it <= 5
 type Amount = Int where 1 <= it <= 4
 type Series = x | y
 type Holder = ann | bob
-type Seed = red | blue
+type Seed = red | blue | unused
 type Stage = waiting | in_lot | assigned | withdrawn | cancelled
 
 type Step =
@@ -671,7 +672,7 @@ fn ModelNotice.is_cancelled(self) -> Bool { @stage is :withdrawn | :cancelled }
 // The spec in its plainest form. It doesn't say which accounts are drawn.
 data Model {
   notices: Map<Int, ModelNotice> = Map(),
-  seeds: List<Seed> = [],
+  seeds: List<Text> = [],
   awaits_draw: Bool = false,
   is_past_cutoff: Bool = false,
   is_closed: Bool = false,
@@ -697,10 +698,12 @@ fn Model.step(edit self, step: Step) -> Bool {
       notice.stage = if step is :withdraw(_) { :withdrawn } else { :cancelled }
     }
     :publish(seed) => {
-      if @awaits_draw { return @seeds.last() == seed }
+      text = @text_of(seed)
+      if @awaits_draw { return @seeds.last() == text }
+      if @seeds.has(text) { return false }
       if not @notices.any((_, notice) => notice.stage is :waiting) { return false }
       @advance(:waiting, :in_lot)
-      @seeds.push(seed)
+      @seeds.push(text)
       @awaits_draw = true
     }
     :draw | :draw_first => {
@@ -719,6 +722,10 @@ fn Model.step(edit self, step: Step) -> Bool {
   }
 
   true
+}
+
+fn Model.text_of(self, seed: Seed) -> Text {
+  if seed is :unused { "seed-{@seeds.size + 1}" } else { seed.name }
 }
 
 fn Model.advance(edit self, from: Stage, to: Stage) {
@@ -746,7 +753,7 @@ fn play(edit model: Model, step: Step) {
     :record(id, series, holder, contracts) => "record {id} {series.name} {holder.name} {contracts}"
     :withdraw(id) => "withdraw {id}"
     :cancel(id) => "cancel {id}"
-    :publish(seed) => "publish {seed.name}"
+    :publish(seed) => "publish {model.text_of(seed)}"
     :draw => "draw {model.seeds.size}"
     :draw_first => "draw 1"
     :cutoff => "cutoff"
@@ -796,7 +803,7 @@ fn expect_reports(model: Model) {
   var status = "the day is {phase}, with {pending} of {model.notices.size} {noun} pending\n"
   for index, seed in model.seeds {
     state = if model.awaits_draw and index + 1 == model.seeds.size { "published" } else { "drawn" }
-    status.add("lot {index + 1} is {state}, with seed {seed.name}\n")
+    status.add("lot {index + 1} is {state}, with seed {seed}\n")
   }
 
   expect output_of("status") == status
@@ -818,7 +825,17 @@ test "any day follows the model, and its printed lists keep the rules" (
     }
 
     expect_reports(model)
-    for step in [Step.draw, Step.publish(:red), Step.draw, Step.close] { play(edit model, step) }
+    for step in [
+      Step.draw,
+      Step.publish(:red),
+      Step.draw,
+      Step.publish(:unused),
+      Step.draw,
+      Step.close,
+    ] {
+      play(edit model, step)
+    }
+
     expect model.is_closed
     for step in late_steps { play(edit model, step) }
     expect_reports(model)

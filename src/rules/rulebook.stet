@@ -6,7 +6,12 @@ import ./book { Book }
 import ./day { Day, Event, Phase }
 import ./terms { Name, Shares }
 
-// Exactly when an event has to be accepted.
+// Exactly when a command's event has to be accepted, unless it's a repeat.
+pub spec fn allows_new(day: Day, event: Event) -> Bool {
+  allows(day, event) and if event is :publish(seed) { not day.seeds.has(seed) } else { true }
+}
+
+// Exactly when a journal's event has to be accepted. Earlier releases let lots share a seed.
 pub spec fn allows(day: Day, event: Event) -> Bool {
   match event {
     :open(positions) => day.phase is :not_open

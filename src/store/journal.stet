@@ -32,11 +32,17 @@ Record is Bytes { is_saved = true }
 
 // A day, and the events that have been applied to it but aren't saved yet.
 pub type Change { pub readonly day: Day, events: List<Event> = [] }
+  // No new lot gets a seed that was known before.
+  claim every method {
+    every lot in (old @day.seeds).size..@day.seeds.size {
+      every earlier in 0..lot { @day.seeds[earlier] != @day.seeds[lot] }
+    }
+  }
 
 // A repeat of an earlier event succeeds, and changes nothing.
 pub fn Change.apply(edit self, take event: Event) fails Refusal {
   spec was_done = rulebook.is_done(old @day, old event)
-  claim succeeds == (was_done or rulebook.allows(old @day, old event))
+  claim succeeds == (was_done or rulebook.allows_new(old @day, old event))
   claim if was_done or fails {
     identical(self, old self)
   } else {
