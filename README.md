@@ -23,7 +23,7 @@ Build it with `stet release -o out/ledger`, and put out/ on your PATH.
     A,XYZ-C50,N1,1,18
     B,XYZ-C50,N1,1,12
 
-`status`, `notices`, `series` and `assignments [--account NAME] [--lot N]` show the day, `cancel ID` is the desk's own cancellation, and `--help` lists them all. After a crash, run the interrupted command again: one that was already saved changes nothing and prints the same, though `record-all` may give another reason for a refusal. Commands that run at the same time take turns.
+`status`, `notices`, `series` and `assignments [--account NAME] [--lot N]` show the day, `cancel ID` is the desk's own cancellation, and `--help` lists them all. After a crash, run the interrupted command again: one that was already saved changes nothing and prints the same, though `record-all` may give another reason for a refusal, and `publish` is refused once its lot is drawn, since a day can't use a seed twice. Commands that run at the same time take turns.
 
 An input to `open` or `record-all` has to end with a line break, LF or CRLF. Otherwise it may be cut off, and is rejected whole. A file that's cut between two rows can't be noticed, so compare `series` or the receipts with what was sent.
 
@@ -51,7 +51,7 @@ Each proof is about calls that finish. That none panics or runs forever is only 
 
 **Proved of each event** that a command hands to the day, where "accepted" leaves repeats aside. src/rules/rulebook.stet has the exact rules.
 - Before the cutoff, a notice with a new id in a known series is accepted exactly when it fits in the short interest that's neither assigned nor pending.
-- A withdrawal is accepted exactly when the notice is pending and the cutoff hasn't come, and the desk's cancellation whenever it's pending. With no lot left to draw, `publish` is accepted exactly when a notice is pending, and an open day's `close` exactly when none is.
+- A withdrawal is accepted exactly when the notice is pending and the cutoff hasn't come, and the desk's cancellation whenever it's pending. With no lot left to draw, `publish` is accepted exactly when a notice is pending and no earlier lot has its seed, and an open day's `close` exactly when no notice is pending.
 - An accepted event records or ends only the notice that it names, and one that's refused changes nothing.
 - An event is taken for a repeat exactly when the day already shows it, which for a notice means the same id, series, holder and size, and not cancelled. A repeat succeeds and changes nothing. Any other event that succeeds is added to the change that's to be saved.
 
@@ -63,11 +63,11 @@ Each proof is about calls that finish. That none panics or runs forever is only 
 
 **Proved of the command:** that it exits with 3 if its work was done but its output was lost; that it takes a lock before it opens the journal; that src/store passes on any failure to append to the journal or to save its count of changes; and that `verify` does nothing to files but read and lock them.
 
-**Checked on every replay:** each saved event goes through the rules again, so a journal that breaks them can't be opened. Nor can one with fewer changes than the folder's count of them. Only `verify` compares its assignments with the seed.
+**Checked on every replay:** each saved event goes through the rules again, so a journal that breaks them can't be opened. Nor can one with fewer changes than the folder's count of them. A seed that's used twice is let through, since earlier releases allowed it. Only `verify` compares its assignments with the seed.
 
 **Only tested:**
 - That a draw is fair, follows "The lot" to the last ticket, and comes out the same from the same seed and journal. The proofs leave out how the generator is seeded and used, and the order of the accounts. (The compiler does keep the rules from files, clocks and outside randomness.)
-- That a change is saved and replayed as it was made, and that the first release's journals still open.
+- That a change is saved and replayed as it was made, and that earlier releases' journals still open, even with one seed on several lots.
 - That kills, power failures and failing disks lose nothing that was reported and leave no command half done, that a journal that's damaged, cut short or missing is an error, and that simultaneous commands hold the lock and take turns.
 - That an input that's cut off inside a row changes nothing.
 - Reading the arguments and CSV files, turning each command into its events, recognizing a repeated `draw`, printing the lists, and the other exit codes.

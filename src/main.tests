@@ -223,7 +223,7 @@ test "assignments are sorted and filtered by exact names, which are printed as g
       _ = output_of(command)
     }
 
-    for command in ["record N1 Y H 1", "publish s", "draw 2"] { _ = output_of(command) }
+    for command in ["record N1 Y H 1", "publish t", "draw 2"] { _ = output_of(command) }
 
     header = "account,series,notice,lot,contracts\n"
     expect output_of("assignments")

@@ -124,6 +124,7 @@ pub table explain(refusal: Refusal) -> Text {
   :shares_dont_fit         => "the assignments don't match the notice or the accounts' short interest"
   :nothing_waiting         => "no notices are waiting for a lot"
   :lot_not_drawn           => "the published lot has to be drawn first"
+  :seed_in_use(lot)        => "lot {lot} already has that seed"
   :no_lot                  => "that lot hasn't been published"
   :not_in_lot              => "the notice isn't in the published lot"
   :notices_pending         => "some notices are neither assigned nor cancelled"

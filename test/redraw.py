@@ -92,7 +92,7 @@ def check_day(number):
         return notices
 
     waiting, lists = record(6), []
-    for lot, seed in enumerate(["first", "sécond seed", "first", f"day {number}"], start=1):
+    for lot, seed in enumerate(["first", "sécond seed", "First", f"day {number}"], start=1):
         run("publish", seed)
         in_lot, waiting = waiting, record(6)
         withdrawn = rng.choice(list(in_lot))

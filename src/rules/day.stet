@@ -112,6 +112,15 @@ pub fn Day.apply(edit self, take event: Event) fails Refusal {
   }
 }
 
+// Refuses a seed that has been used, if there's no other reason to refuse its lot. This isn't part
+// of `apply`, since earlier releases let lots share a seed, and their journals have to replay.
+pub fn Day.check_new_seed(self, seed: Name) fails Refusal {
+  claim succeeds == rulebook.allows_new(self, :publish(seed))
+
+  @check_can_publish()
+  if @seeds.find(seed) is some(index) { fail Refusal.seed_in_use(index + 1) }
+}
+
 // Returns none if the notice is pending or unknown.
 pub fn Day.ending_of(self, id: Name) -> read Ending? {
   claim (result is not none) == (@entries.has(id) and not @is_pending(id))
@@ -220,9 +229,7 @@ fn Day.cancel(edit self, id: Name, canceller: Canceller) {
 fn Day.publish(edit self, take seed: Name) {
   claim succeeds == rulebook.allows(old self, :publish(old seed))
 
-  @check_under_way()
-  if @undrawn is not none { fail Refusal.lot_not_drawn }
-  if not @waiting.any(id => @is_pending(id)) { fail Refusal.nothing_waiting }
+  @check_can_publish()
   @seeds.push(seed)
   @undrawn = replace(edit @waiting, [])
 }
@@ -279,4 +286,10 @@ fn Day.check_under_way(self) {
 fn Day.check_before_cutoff(self) {
   @check_under_way()
   if @phase is :past_cutoff { fail Refusal.past_cutoff }
+}
+
+fn Day.check_can_publish(self) {
+  @check_under_way()
+  if @undrawn is not none { fail Refusal.lot_not_drawn }
+  if not @waiting.any(id => @is_pending(id)) { fail Refusal.nothing_waiting }
 }

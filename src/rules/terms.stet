@@ -49,6 +49,7 @@ pub type Refusal =
   | shares_dont_fit
   | nothing_waiting
   | lot_not_drawn
+  | seed_in_use(lot: Int)
   | no_lot
   | not_in_lot
   | notices_pending
