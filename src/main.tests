@@ -232,6 +232,31 @@ test "assignments are sorted and filtered by exact names, which are printed as g
   })
 }
 
+const unknown_account = "the account isn't among the day's positions"
+
+test "a mistyped account, or a lot that isn't drawn, has no list" with scenarios {
+  with_files(() => {
+    shorts = "series,account,contracts\nXYZ-C50,A,60\nXYZ-C50,B,40\nXYZ-C50,Z,0\n"
+    expect run_command("day open -", input: shorts).stdout == "opened the day with 1 series\n"
+    expect run_command(
+      "day record-all -",
+      input: "notice,series,holder,contracts\r\nN1,XYZ-C50,Ann,30\r\n",
+    ) == CommandResult { stdout: "notice,result,reason\nN1,recorded,\n" }
+    expect output_of("publish 8f3a61") == "published lot 1 with seed 8f3a61\n"
+    expect_refusal("assignments --lot 1", "that lot hasn't been drawn")
+    expect_refusal("assignments --account a --lot 1", unknown_account)
+
+    header = "account,series,notice,lot,contracts\n"
+    expect output_of("draw 1") == "{header}A,XYZ-C50,N1,1,18\nB,XYZ-C50,N1,1,12\n"
+    expect_refusal("assignments --account a", unknown_account)
+    expect output_of("assignments --account Z") == header
+    for lot in [-1, 0, 2, 9] {
+      expect_refusal("assignments --lot {lot}", "that lot hasn't been published")
+      expect_refusal("assignments --account a --lot {lot}", unknown_account)
+    }
+  })
+}
+
 test "only a published lot's own number draws it" with scenarios {
   with_day(["record N1 CALL H 20", "publish s"], () => {
     expect_refusal("draw {each(-1, 0, 2)}", "that lot hasn't been published")
@@ -316,7 +341,10 @@ test "a lot whose notices were all cancelled assigns nothing" with scenarios {
   with_day(["record N1 PUT H 1", "record N2 PUT H 1", "publish s", "cutoff", "cancel N1"], () => {
     expect output_of("notices").ends_with("1,cancelled by desk\nN2,PUT,H,1,pending in lot 1\n")
     _ = output_of("cancel N2")
-    expect output_of("draw 1") == "account,series,notice,lot,contracts\n"
+    for command in ["draw 1", "assignments --lot 1"] {
+      expect output_of(command) == "account,series,notice,lot,contracts\n"
+    }
+
     _ = output_of("close")
   })
 }
