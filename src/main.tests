@@ -889,6 +889,53 @@ data ListedShare { account: Text, series: Text, notice: Int, lot: Int, contracts
 
 ListedShare is csv.Csv
 
+table Asked | text: Str {
+  in_both   | "A"
+  at_zero   | "C"
+  mistyped  | "a"
+  holder    | "ann"
+  series    | "x"
+}
+
+test "an assignment list has just the rows that were asked for, or is refused" (
+  steps: List<Step>,
+  account: Asked?,
+) with scenarios {
+  rows = model_shorts.map(((series, name, short)) => "{series},{name},{short}\n")
+  with_files(() => {
+    expect run_command("day open -", input: "series,account,contracts\n{rows.join("")}").exit_code
+      == 0
+    var model = Model {}
+    for step in steps { play(edit model, step) }
+    listed = csv.decode<ListedShare>(output_of("assignments"), ',')
+
+    var lots: List<Int?> = [none]
+    for lot in -1..=model.seeds.size + 1 { lots.push(lot) }
+    for lot in lots {
+      var command = "assignments", expected = copy listed, reasons = List<Text>()
+      if account is some(asked) {
+        command.add(" --account {asked.text}")
+        expected.retain(row => row.account == asked.text)
+        if not model_shorts.any(row => row.1 == asked.text) { reasons.push(unknown_account) }
+      }
+
+      if lot is some(number) {
+        command.add(" --lot {number}")
+        expected.retain(row => row.lot == number)
+        if not 1 <= number <= model.seeds.size { reasons.push("that lot hasn't been published") }
+        if model.awaits_draw and number == model.seeds.size {
+          reasons.push("that lot hasn't been drawn")
+        }
+      }
+
+      match reasons.first() {
+        some(reason) => expect_refusal(command, reason)
+        none => expect csv.decode<ListedShare>(output_of(command), ',') == expected
+      }
+    }
+  })
+}
+
 type DayFile = first_log | second_log | marker
 
 table DayFile.path(self) -> Str {

@@ -2,6 +2,7 @@
 import cli
 import csv
 import rules/day { Day, Entry }
+import rules/rulebook
 import rules/terms { Name, Refusal }
 
 fn new_table(columns: [Text]) -> csv.Writer {
@@ -35,6 +36,9 @@ data Assignment { account: Str, series: Str, entry: read Entry, contracts: Int }
 
 // The rows are sorted by account and then by series, and after that keep the notices' order.
 pub fn assignments(day: Day, filter: Filter) -> Text {
+  // There's a list exactly when what was asked for exists, so an empty one means nothing assigned.
+  claim succeeds == rulebook.has_list(day, filter.account, filter.lot)
+
   var rows = List<Assignment>()
   for id, entry in day.entries {
     if filter.lot is some(lot) and entry.lot != lot { continue }

@@ -70,6 +70,18 @@ pub spec fn is_done(day: Day, event: Event) -> Bool {
   }
 }
 
+// Whether the day has an assignment list for this account and this lot, where none stands for all.
+pub spec fn has_list(day: Day, account: Name?, lot: Int?) -> Bool {
+  is_known = if account is some(name) {
+    any _, book in day.books { book.shorts.has(name) }
+  } else {
+    true
+  }
+
+  lots_drawn = day.seeds.size - if day.undrawn is none { 0 } else { 1 }
+  is_known and if lot is some(number) { 1 <= number <= lots_drawn } else { true }
+}
+
 // The rest say what an accepted event does to each part of the day, and that it does no more.
 
 pub spec fn phase_after(day: Day, event: Event) -> Phase {
