@@ -7,7 +7,6 @@
 - **May a notice be withdrawn after it's assigned, if the cutoff hasn't come?** Today it may not. The accounts have been told, and no notice may be both assigned and cancelled.
 - **When is the cutoff?** The spec gives no time, so it's when the desk runs `cutoff`. It stops new notices as well as withdrawals.
 - **Who else may cancel?** The spec gives withdrawal as an example. So the desk may also cancel a notice that isn't assigned yet, even after the cutoff, as for one that it recorded by mistake.
-- **Should `assignments` refuse an account or a lot that it doesn't have?** Today a mistyped account, or a lot that isn't drawn yet, gives an empty list and exit code 0, just as an account with nothing assigned does.
 - **Should names that look alike count as one?** Today `N1`, and `N1` with an invisible character such as a zero-width space, are two notices, and both are exercised. Names with such characters could be refused.
 
 ## Rules that must always hold
@@ -20,11 +19,13 @@
 7. A crash loses nothing that a command reported, and leaves no command half done.
 8. An input that's cut off inside a row never changes a day.
 9. No new lot gets a seed that its day has already published.
+10. An empty assignment list never stands for an unknown account or an undrawn lot.
 
 ## Other rules
 - A lot takes every waiting notice, in all series. A notice that's recorded after a seed is published waits for the next lot.
 - `publish` is refused if no notice is waiting, or if the last lot isn't drawn. Those reasons come before a used seed, whose refusal names the first lot that has it. A lot has to be drawn even if all its notices were cancelled.
 - A day from an earlier release may have one seed on several lots. It still opens, draws, closes and verifies, with the same assignments.
+- `assignments` judges the account before the lot. An account is known if any series lists it, even with a position of 0. Without `--lot`, the list has the lots that are drawn so far, even while another waits for its draw.
 - `close` doesn't need a `cutoff` first. It's refused while any notice is pending, and never cancels or assigns one itself.
 - A cancelled notice frees its short interest at once. Its id can't be used again that day, even for the same notice. A refused notice isn't journaled, and its id stays free.
 - Recording a notice whose id and details match a live one is a repeat, even within one file or after the cutoff. It succeeds, and exercises nothing more.

@@ -23,7 +23,9 @@ Build it with `stet release -o out/ledger`, and put out/ on your PATH.
     A,XYZ-C50,N1,1,18
     B,XYZ-C50,N1,1,12
 
-`status`, `notices`, `series` and `assignments [--account NAME] [--lot N]` show the day, `cancel ID` is the desk's own cancellation, and `--help` lists them all. After a crash, run the interrupted command again: one that was already saved changes nothing and prints the same, though `record-all` may give another reason for a refusal, and `publish` is refused once its lot is drawn, since a day can't use a seed twice. Commands that run at the same time take turns.
+`status`, `notices`, `series` and `assignments [--account NAME] [--lot N]` show the day, `cancel ID` is the desk's own cancellation, and `--help` lists them all. `assignments` refuses an account that's in none of the day's positions, and a lot that isn't published or isn't drawn, so a header alone means that nothing has been assigned.
+
+After a crash, run the interrupted command again: one that was already saved changes nothing and prints the same, though `record-all` may give another reason for a refusal, and `publish` is refused once its lot is drawn, since a day can't use a seed twice. Commands that run at the same time take turns.
 
 An input to `open` or `record-all` has to end with a line break, LF or CRLF. Otherwise it may be cut off, and is rejected whole. A file that's cut between two rows can't be noticed, so compare `series` or the receipts with what was sent.
 
@@ -61,7 +63,7 @@ Each proof is about calls that finish. That none panics or runs forever is only 
 - Of the numbers below the count of tickets, each account is picked by exactly as many as it has contracts unassigned.
 - `verify`'s comparison passes a saved draw exactly when it's what the lot gives on the day just before it. So it finds assignments that were altered. It can't find a mistake in the lot, whose code it shares, or a journal that was rewritten with another seed or other notices. Compare the seeds that `status` shows with those that were announced.
 
-**Proved of the command:** that it exits with 3 if its work was done but its output was lost; that it takes a lock before it opens the journal; that src/store passes on any failure to append to the journal or to save its count of changes; and that `verify` does nothing to files but read and lock them.
+**Proved of the command:** that an assignment list is refused exactly when the account that's asked for is in none of the day's positions, or the lot that's asked for isn't drawn; that it exits with 3 if its work was done but its output was lost; that it takes a lock before it opens the journal; that src/store passes on any failure to append to the journal or to save its count of changes; and that `verify` does nothing to files but read and lock them.
 
 **Checked on every replay:** each saved event goes through the rules again, so a journal that breaks them can't be opened. Nor can one with fewer changes than the folder's count of them. A seed that's used twice is let through, since earlier releases allowed it. Only `verify` compares its assignments with the seed.
 
@@ -70,4 +72,4 @@ Each proof is about calls that finish. That none panics or runs forever is only 
 - That a change is saved and replayed as it was made, and that earlier releases' journals still open, even with one seed on several lots.
 - That kills, power failures and failing disks lose nothing that was reported and leave no command half done, that a journal that's damaged, cut short or missing is an error, and that simultaneous commands hold the lock and take turns.
 - That an input that's cut off inside a row changes nothing.
-- Reading the arguments and CSV files, turning each command into its events, recognizing a repeated `draw`, printing the lists, and the other exit codes.
+- Reading the arguments and CSV files, turning each command into its events, recognizing a repeated `draw`, which rows a list has and how they're printed, the reason that's given for a refusal, and the other exit codes.

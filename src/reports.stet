@@ -35,9 +35,18 @@ pub Filter is cli.Cli
 data Assignment { account: Str, series: Str, entry: read Entry, contracts: Int }
 
 // The rows are sorted by account and then by series, and after that keep the notices' order.
-pub fn assignments(day: Day, filter: Filter) -> Text {
+pub fn assignments(day: Day, filter: Filter) -> Text fails Refusal {
   // There's a list exactly when what was asked for exists, so an empty one means nothing assigned.
   claim succeeds == rulebook.has_list(day, filter.account, filter.lot)
+
+  if filter.account is some(wanted) and not day.books.any((_, book) => book.shorts.has(wanted)) {
+    fail Refusal.unknown_account
+  }
+
+  if filter.lot is some(lot) {
+    if not 1 <= lot <= day.seeds.size { fail Refusal.no_lot }
+    if not day.is_drawn(lot) { fail Refusal.no_draw_yet }
+  }
 
   var rows = List<Assignment>()
   for id, entry in day.entries {
@@ -132,4 +141,6 @@ pub table explain(refusal: Refusal) -> Text {
   :no_lot                  => "that lot hasn't been published"
   :not_in_lot              => "the notice isn't in the published lot"
   :notices_pending         => "some notices are neither assigned nor cancelled"
+  :unknown_account         => "the account isn't among the day's positions"
+  :no_draw_yet             => "that lot hasn't been drawn"
 }

@@ -33,7 +33,7 @@ pub type Canceller = holder | desk
 // How a notice ended.
 pub type Ending = assigned(Shares) | cancelled(Canceller)
 
-// Why a change wasn't made.
+// Why a change wasn't made, or a list wasn't given.
 pub type Refusal =
   | not_open
   | already_open
@@ -53,6 +53,8 @@ pub type Refusal =
   | no_lot
   | not_in_lot
   | notices_pending
+  | unknown_account
+  | no_draw_yet
 
 expect is_name("XYZ   270115C00050000") and is_name("Zoë")
 expect not is_name(each("", " A1", "A1 ", "A1\u{a0}", "A\n1", "A\u{1b}[0m"))
