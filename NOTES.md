@@ -1,13 +1,7 @@
 # Notes
 
 ## Open questions
-- **Who chooses the seed?** Today the desk does, after it has seen the notices, so it can try seeds on a copy of the folder and publish one that it likes. Within 300 tries, one spared an account with 40% of a series from all 10 contracts, and `verify` passed. Rule 6 holds only for a seed that nobody could choose, such as a public number that comes out after the cutoff.
-- **Should a day be tied to something outside its folder?** Today an older copy of a whole folder is a sound day. Restoring one takes back the notices and assignments that came after it, with no warning. Ruling that out needs a count of changes that's kept elsewhere.
-- **May a notice be withdrawn once its lot's seed is published?** Today it may, until the draw or the cutoff, since the spec lets a notice that's taken for assignment be cancelled. But anyone who knows the seed and the journal can work out the draw, and a withdrawal can change where the lot's later notices in that series fall. Publishing seeds after the cutoff stops holders from doing that, but the desk's own `cancel` still can.
-- **May a notice be withdrawn after it's assigned, if the cutoff hasn't come?** Today it may not. The accounts have been told, and no notice may be both assigned and cancelled.
-- **When is the cutoff?** The spec gives no time, so it's when the desk runs `cutoff`. It stops new notices as well as withdrawals.
-- **Who else may cancel?** The spec gives withdrawal as an example. So the desk may also cancel a notice that isn't assigned yet, even after the cutoff, as for one that it recorded by mistake.
-- **Should names that look alike count as one?** Today `N1`, and `N1` with an invisible character such as a zero-width space, are two notices, and both are exercised. Names with such characters could be refused.
+None.
 
 ## Rules that must always hold
 1. No account is assigned more contracts in a series than it was short at the start of the day.
@@ -15,13 +9,16 @@
 3. The contracts assigned in a series add up to the contracts that were exercised and not cancelled.
 4. A notice is refused when it's recorded if, and only if, the series hasn't enough short interest left for it (given a new id, a known series and a day that's before its cutoff).
 5. The same seed and the same journal give the same assignments, and the seed is published before the draw.
-6. The lot is fair: every short contract that's still unassigned has the same chance.
+6. The lot is fair: every short contract that's still unassigned has the same chance, given a seed that nobody could choose.
 7. A crash loses nothing that a command reported, and leaves no command half done.
 8. An input that's cut off inside a row never changes a day.
 9. No new lot gets a seed that its day has already published.
 10. An empty assignment list never stands for an unknown account or an undrawn lot.
 
 ## Other rules
+- The desk supplies each seed, and the ledger doesn't ask where it came from.
+- The cutoff is when the desk runs `cutoff`. It stops new notices and withdrawals. The desk may still cancel a notice that isn't assigned.
+- Until the cutoff, a notice may be withdrawn even after its lot's seed is published, but not once it's assigned.
 - A lot takes every waiting notice, in all series. A notice that's recorded after a seed is published waits for the next lot.
 - `publish` is refused if no notice is waiting, or if the last lot isn't drawn. Those reasons come before a used seed, whose refusal names the first lot that has it. A lot has to be drawn even if all its notices were cancelled.
 - A day from an earlier release may have one seed on several lots. It still opens, draws, closes and verifies, with the same assignments.
@@ -29,9 +26,10 @@
 - `close` doesn't need a `cutoff` first. It's refused while any notice is pending, and never cancels or assigns one itself.
 - A cancelled notice frees its short interest at once. Its id can't be used again that day, even for the same notice. A refused notice isn't journaled, and its id stays free.
 - Recording a notice whose id and details match a live one is a repeat, even within one file or after the cutoff. It succeeds, and exercises nothing more.
-- Names are compared exactly. They can't be empty, begin or end with a space, or have control characters. They're printed as given, with no guard against a spreadsheet reading one as a formula.
+- Names are compared exactly, even those that look alike, so `N1` with a zero-width space is another notice. They can't be empty, begin or end with a space, or have control characters. They're printed as given, with no guard against a spreadsheet reading one as a formula.
 - A positions file needs at least one row, and can't list an account twice in a series. A position may be 0. A series' total has to fit in a signed 64-bit integer.
 - One malformed row rejects a whole file, and so does a missing header, even in an empty file. A notices file may have a header and no rows.
 - A journal that's damaged, missing or short of a change that was reported is an error. Only a torn last write, which was never reported, is dropped.
+- A day isn't tied to anything outside its folder, so an older copy of the whole folder is a sound day.
 - The file `started` counts a day's changes, and it's an error for it to be missing or unreadable. So back up and restore a day's whole folder, while no command is running. To carry on from what's left of a journal instead, write `{"changes":1}` in that file. A day from an earlier release counts only its opening, until a command other than `verify` succeeds on it.
 - `verify` only reads. Every other command needs to write to the folder, since it may have to recover from a crash. The journal's files are private to the user who opened the day.

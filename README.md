@@ -10,12 +10,14 @@ Build it with `stet release -o out/ledger`, and put out/ on your PATH.
     ledger today record N1 XYZ-C50 Ann 30    # id, series, holder, contracts
     ledger today record N2 XYZ-C50 Bob 80    # refused: only 70 are left
     printf 'notice,series,holder,contracts\nN3,XYZ-C50,Cy,5\n' | ledger today record-all -
-    ledger today publish 8f3a61              # N1 and N3 become lot 1. Announce this seed
     ledger today withdraw N3
     ledger today cutoff
+    ledger today publish 8f3a61              # N1 becomes lot 1. See "Choosing a seed"
     ledger today draw 1
     ledger today close
     ledger today verify                      # draws each lot again, and compares
+
+`open` also prints "journal wasn't in today, so a new empty one was created there" on standard error. That's normal for a new day.
 
 `draw` prints each account's list:
 
@@ -23,7 +25,7 @@ Build it with `stet release -o out/ledger`, and put out/ on your PATH.
     A,XYZ-C50,N1,1,18
     B,XYZ-C50,N1,1,12
 
-`status`, `notices`, `series` and `assignments [--account NAME] [--lot N]` show the day, `cancel ID` is the desk's own cancellation, and `--help` lists them all. `assignments` refuses an account that's in none of the day's positions, and a lot that isn't published or isn't drawn, so a header alone means that nothing has been assigned.
+`status`, `notices`, `series` and `assignments [--account NAME] [--lot N]` show the day, `cancel ID` is the desk's own cancellation, and `--help` lists them all. `assignments` refuses an account that's in none of the day's positions, and a lot that isn't published or isn't drawn, so a header alone means that nothing has been assigned so far.
 
 After a crash, run the interrupted command again: one that was already saved changes nothing and prints the same, though `record-all` may give another reason for a refusal, and `publish` is refused once its lot is drawn, since a day can't use a seed twice. Commands that run at the same time take turns.
 
@@ -35,6 +37,13 @@ An input to `open` or `record-all` has to end with a line break, LF or CRLF. Oth
 | 2 | A bad argument or input file. Nothing changed |
 | 3 | The journal or the output failed. The change may have been saved, so run it again. If the journal is damaged or incomplete, restore the day's whole folder first |
 | 4 | `verify` found a lot that doesn't match its seed |
+
+**Restoring an older copy of a day's folder takes back all that came after it,** including notices and assignments that were reported. Nothing outside the folder records the day, so the ledger can't warn of it.
+
+## Choosing a seed
+The desk supplies the seed, and a draw is fair only if nobody could choose it. Whoever can choose may try seeds on a copy of the day, and publish one that spares an account. `verify` would still pass. So name a public number beforehand that comes out after the cutoff, such as that evening's lottery result, and publish it as the seed.
+
+Once that number is out, anyone with the journal can work out the draw. Cancelling a notice then can shift the draw of the later notices in its series. The desk can do that even after the cutoff, and a holder can withdraw from a lot that's published before it.
 
 ## The lot
 Each unassigned short contract in a series is a ticket, and the tickets are lined up by account name, in the order of the names' UTF-8 bytes. Each notice that's still pending, in order of arrival, takes one ticket at random for each of its contracts, and the line closes up each time. Its generator is xoshiro256\*\*, seeded through SplitMix64 with the first 8 bytes (little-endian) of the SHA-256 of the seed, the lot's number and the notice's id, joined by line feeds. With n tickets left, the generator's next output x picks ticket ⌊xn / 2⁶⁴⌋, counting from 0, but is skipped if xn mod 2⁶⁴ is less than 2⁶⁴ mod n. test/redraw.py works out lots from this paragraph alone.
@@ -63,13 +72,13 @@ Each proof is about calls that finish. That none panics or runs forever is only 
 - Of the numbers below the count of tickets, each account is picked by exactly as many as it has contracts unassigned.
 - `verify`'s comparison passes a saved draw exactly when it's what the lot gives on the day just before it. So it finds assignments that were altered. It can't find a mistake in the lot, whose code it shares, or a journal that was rewritten with another seed or other notices. Compare the seeds that `status` shows with those that were announced.
 
-**Proved of the command:** that an assignment list is refused exactly when the account that's asked for is in none of the day's positions, or the lot that's asked for isn't drawn; that it exits with 3 if its work was done but its output was lost; that it takes a lock before it opens the journal; that src/store passes on any failure to append to the journal or to save its count of changes; and that `verify` does nothing to files but read and lock them.
+**Proved of the command:** that the code which writes assignment lists refuses exactly when it's given an account that's in none of the day's positions, or a lot that isn't drawn; that it exits with 3 if its work was done but its output was lost; that it takes a lock before it opens the journal; that src/store passes on any failure to append to the journal or to save its count of changes; and that `verify` does nothing to files but read and lock them.
 
-**Checked on every replay:** each saved event goes through the rules again, so a journal that breaks them can't be opened. Nor can one with fewer changes than the folder's count of them. A seed that's used twice is let through, since earlier releases allowed it. Only `verify` compares its assignments with the seed.
+**Checked on every replay:** each saved event goes through the rules again, so a journal that breaks them can't be opened. Nor can one with fewer changes than the folder's count of them. Only `verify` compares its assignments with the seed. Replay lets two lots share a seed, since earlier releases allowed that.
 
 **Only tested:**
 - That a draw is fair, follows "The lot" to the last ticket, and comes out the same from the same seed and journal. The proofs leave out how the generator is seeded and used, and the order of the accounts. (The compiler does keep the rules from files, clocks and outside randomness.)
 - That a change is saved and replayed as it was made, and that earlier releases' journals still open, even with one seed on several lots.
 - That kills, power failures and failing disks lose nothing that was reported and leave no command half done, that a journal that's damaged, cut short or missing is an error, and that simultaneous commands hold the lock and take turns.
 - That an input that's cut off inside a row changes nothing.
-- Reading the arguments and CSV files, turning each command into its events, recognizing a repeated `draw`, which rows a list has and how they're printed, the reason that's given for a refusal, and the other exit codes.
+- Reading the arguments and CSV files, turning each command into its events or its list, recognizing a repeated `draw`, which rows a list has and how they're printed, the reason that's given for a refusal, and the other exit codes.
