@@ -1,14 +1,16 @@
 // Reads the CSV files that the desk is given.
 import csv
 import io
-import rules/terms { Contracts, Name, Notice, Positions, ShortInterest }
+import rules/terms { Contracts, Held, Longs, Name, Notice, Positions, ShortInterest }
 
 pub data BadInput { message: Text }
 
 data PositionRow { series: Name, account: Name, contracts: ShortInterest }
+data LongRow { series: Name, holder: Name, contracts: Held }
 data NoticeRow { notice: Name, series: Name, holder: Name, contracts: Contracts }
 
 PositionRow is csv.Csv
+LongRow is csv.Csv
 NoticeRow is csv.Csv
 
 // Reads standard input if there's no path.
@@ -26,12 +28,7 @@ pub fn read_text(path: Path?) -> Text {
 pub fn parse_positions(text: Str) -> Positions {
   var positions: Positions = Map()
   for (line, row) in parse_rows<PositionRow>(text) {
-    edit shorts = positions.get_or_insert(row.series, Map())
-    if shorts.has(row.account) {
-      fail BadInput { message: "line {line}: {row.account} is listed twice in {row.series}" }
-    }
-
-    shorts[row.account] = row.contracts
+    add_position(edit positions, line, row.series, row.account, row.contracts)
   }
 
   // A day can't be opened twice, so an export that came out empty mustn't open it.
@@ -40,6 +37,34 @@ pub fn parse_positions(text: Str) -> Positions {
   }
 
   positions
+}
+
+pub fn parse_longs(text: Str) -> Longs {
+  var longs: Longs = Map()
+  for (line, row) in parse_rows<LongRow>(text) {
+    add_position(edit longs, line, row.series, row.holder, row.contracts)
+  }
+
+  if longs.is_empty() {
+    fail BadInput { message: "there are no long positions in the input" }
+  }
+
+  longs
+}
+
+fn add_position<T: Plain>(
+  edit positions: Map<Name, Map<Name, T>>,
+  line: Int,
+  series: Name,
+  owner: Name,
+  contracts: T,
+) {
+  edit listed = positions.get_or_insert(series, Map())
+  if listed.has(owner) {
+    fail BadInput { message: "line {line}: {owner} is listed twice in {series}" }
+  }
+
+  listed[owner] = contracts
 }
 
 pub fn parse_notices(text: Str) -> List<Notice> {

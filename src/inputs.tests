@@ -22,6 +22,17 @@ expect parse_notices("holder,contracts,series,notice\nAnn,3,S,N1\n")
 
 expect parse_positions(each("", header, "series,account\nS,A\n")) fails BadInput { .. }
 
+const longs_header = "series,holder,contracts\n"
+
+expect parse_longs("{longs_header}S,Ann,5\nT,Ann,0\n")
+  == Map.of_pairs([("S", Map.of_pairs([("Ann", 5)])), ("T", Map.of_pairs([("Ann", 0)]))])
+
+expect parse_longs(
+  "{longs_header}S,Ann,0\n{each("S,Ann,0", "S,Bob,-1", "S,Bob,", "S, Bob,1")}\n"
+) fails BadInput { .. }
+
+expect parse_longs(each("", longs_header, "S,Ann,1\n", "{header}S,Ann,1\n")) fails BadInput { .. }
+
 test "damaged input is read or refused, without a panic" (position: u16, new_byte: u8?) {
   var input = copy "{header}S,A,10\n\"S\",B,2\r\n".bytes
   at = Int(position) % input.size

@@ -18,6 +18,7 @@ data Ledger {
 
 type Command =
   | open(positions: cli.FileOrDash)  // start the day from a CSV of series,account,contracts
+  | longs(positions: cli.FileOrDash)  // load a CSV of series,holder,contracts, to check notices by
   | record(id: Name, series: Name, holder: Name, contracts: Contracts)  // record a notice
   | record_all(notices: cli.FileOrDash)  // record a CSV of notice,series,holder,contracts
   | withdraw(id: Name)  // cancel a notice at its holder's request, before the cutoff
@@ -31,6 +32,7 @@ type Command =
   | assignments(Filter)  // list each account's assignments
   | notices  // list the notices, and where each stands
   | series  // list each series' totals
+  | holders  // list each long position, and how much of it is exercised
 
 Ledger is cli.Cli { folder as "DAY", command as "COMMAND" }
 
@@ -42,6 +44,11 @@ fn run(folder: Path, command: Command) -> Outcome {
       positions = inputs.parse_positions(inputs.read_text(file.path()))
       day = journal.create(folder, (edit change) => change.apply(:open(positions)))
       "opened the day with {day.books.size} series\n"
+    }
+    :longs(file) => {
+      longs = inputs.parse_longs(inputs.read_text(file.path()))
+      confirmation = "loaded long positions in {longs.size} series"
+      submit(folder, :load_longs(longs), confirmation)
     }
     :record(id, series, holder, contracts) =>
       submit(folder, :record(Notice { id, series, holder, contracts }), "recorded {id}")
@@ -61,6 +68,7 @@ fn run(folder: Path, command: Command) -> Outcome {
     :assignments(filter) => reports.assignments(journal.load(folder), filter)
     :notices => reports.notices(journal.load(folder))
     :series => reports.series(journal.load(folder))
+    :holders => reports.holders(journal.load(folder))
   }
 
   Outcome { output }

@@ -9,11 +9,15 @@ const positions = "series,account,contracts\nCALL,A,60\nCALL,B,30\nCALL,C,10\nPU
 
 const notices = "notice,series,holder,contracts\nM1,CALL,H,50\nM2,PUT,H,4\n"
 
+const longs_header = "series,holder,contracts\n"
+
+const longs = "{longs_header}PUT,H,5\nCALL,H,70\nCALL,Ann,10\nPUT,Ann,0\n"
+
 fn with_files(scene: fn()) {
   scenarios.run(
     main,
     autostart: false,
-    files: [("positions.csv", positions), ("notices.csv", notices)],
+    files: [("positions.csv", positions), ("notices.csv", notices), ("longs.csv", longs)],
     scene,
   )
 }
@@ -127,6 +131,14 @@ test "a notice that's cut off isn't recorded, so the whole file can follow" with
 
     expect run_command("day record-all -", input: "{cut}0{each("\n", "\r\n")}")
       == CommandResult { stdout: "notice,result,reason\nN1,recorded,\nN2,recorded,\n" }
+  })
+}
+
+test "longs that are cut off aren't loaded, so the whole file can follow" with scenarios {
+  with_day([], () => {
+    cut = "{longs_header}CALL,Ann,1"
+    expect run_command("day longs -", input: cut) == cut_off_input
+    expect run_command("day longs -", input: "{cut}0\n").exit_code == 0
   })
 }
 
@@ -349,6 +361,93 @@ test "a lot whose notices were all cancelled assigns nothing" with scenarios {
   })
 }
 
+fn exceeds_long(unexercised: Int) -> Text {
+  "the notice exceeds the holder's unexercised long position of {unexercised}"
+}
+
+test "once longs are loaded, a holder can exercise only what they have left" with scenarios {
+  with_day(["record N1 CALL Ann 6", "publish s", "draw 1"], () => {
+    expect_refusal("holders", "no long positions have been loaded")
+    expect output_of("longs longs.csv") == "loaded long positions in 2 series\n"
+    expect_refusal("record N2 CALL Ann 5", exceeds_long(4))
+    expect_refusal("record N2 PUT Ann 1", exceeds_long(0))
+    expect_refusal("record N2 CALL Dee 1", exceeds_long(0))
+
+    // The other reasons come first.
+    expect_refusal("record N1 CALL Ann 5", "an earlier notice has that id")
+    expect_refusal("record N2 OTHER Ann 5", "the series isn't among the day's positions")
+    expect_refusal(
+      "record N2 CALL Ann 95",
+      "the notice exceeds the series' remaining short interest of 94",
+    )
+
+    // A repeat exercises nothing more, and a cancellation gives its contracts back once.
+    for _ in 0..2 { _ = output_of("record N2 CALL Ann 4") }
+    expect_refusal("record N3 CALL Ann 1", exceeds_long(0))
+    for _ in 0..2 { _ = output_of("withdraw N2") }
+    _ = output_of("record N3 CALL Ann 3")
+    expect output_of("holders") == """
+      series,holder,long,exercised
+      CALL,Ann,10,9
+      CALL,H,70,0
+      PUT,Ann,0,0
+      PUT,H,5,0
+
+      """
+  })
+}
+
+test "longs that don't fit the day are refused by their series, and others can follow"
+    with scenarios {
+  with_day(["record N1 PUT H 2", "record N2 PUT H 1", "record N3 CALL Dee 1", "cancel N3"], () => {
+    too_many = "the long positions in CALL add up to more than its opening short interest"
+    exercised = "a holder has already exercised more of PUT than they're long"
+    for (rows, reason) in [
+      ("PUT,H,6\nNEW,H,0\n", "the series NEW isn't among the day's positions"),
+      ("PUT,H,3\nCALL,H,100\nCALL,Ann,1\n", too_many[..]),
+      ("PUT,H,3\nCALL,H,{Int.max_value()}\nCALL,Ann,{Int.max_value()}\n", too_many[..]),
+      ("PUT,H,2\nPUT,Ann,3\n", exercised[..]),
+      ("PUT,Ann,5\n", exercised[..]),
+      ("CALL,H,100\n", exercised[..]),
+    ] {
+      write_file("other.csv", "{longs_header}{rows}")
+      expect_refusal("longs other.csv", reason)
+    }
+
+    expect run_command("day longs -", input: "{longs_header}PUT,H,3\nPUT,Ann,2\n")
+      == CommandResult { stdout: "loaded long positions in 1 series\n" }
+    expect_refusal("record N4 CALL H 1", exceeds_long(0))
+  })
+}
+
+test "longs are loaded once, before the cutoff, and can always be repeated" with scenarios {
+  with_day(["longs longs.csv"], () => {
+    write_file("same.csv", "{longs_header}CALL,Ann,10\nPUT,Ann,0\nCALL,H,70\nPUT,H,5\n")
+    for (command, reason) in [
+      ("record N1 PUT H 1", "other long positions have already been loaded"),
+      ("cutoff", "the cutoff has passed"),
+      ("cancel N1", "the cutoff has passed"),
+      ("close", "the day is closed"),
+    ] {
+      _ = output_of(command)
+      saved = day_files()
+      expect output_of("longs same.csv") == "loaded long positions in 2 series\n"
+      for other in [
+        longs.replace("70", "71"),
+        longs.replace("PUT,Ann,0\n", ""),
+        longs.replace("PUT,Ann", "PUT,Bob"),
+        "{longs}PUT,Bob,0\n",
+        "{longs_header}CALL,Ann,10\nCALL,H,70\n",
+      ] {
+        write_file("other.csv", other)
+        expect_refusal("longs other.csv", reason)
+      }
+
+      expect day_files() == saved
+    }
+  })
+}
+
 // Another program, which ignores the seed and gives all of N1 to one account.
 fn rig_the_lot(_name: Str) -> u8 {
   _ = journal.update("day", (edit change) => {
@@ -459,8 +558,12 @@ test "a used seed is refused by the first lot that has it" with scenarios {
 
 const reads: List<Text> = ["day status", "day notices", "day assignments", "day series"]
 
+// These may be refused, as a day needn't have longs.
+const all_reads: List<Text> = reads + ["day holders"]
+
 // Each command that writes, with the commands that have to come before it.
 table Write  | command: Str             | earlier: Str {
+  longs      | "longs longs.csv"        | "record N1 CALL H 20"
   record     | "record N2 CALL H 9"     | "record N1 CALL H 20"
   record_all | "record-all notices.csv" | "record N1 CALL H 20"
   withdraw   | "withdraw N1"            | "record N1 CALL H 20;publish s"
@@ -475,10 +578,10 @@ test "a command that's run again prints the same, and changes nothing" with scen
   write = each(Write.all)
   with_day(write.earlier.split(';').list(), () => {
     first = output_of(write.command)
-    state = reads.map(command => run_command(command))
+    state = all_reads.map(command => run_command(command))
     expect output_of(write.command) == first
     _ = output_of("open positions.csv")
-    expect reads.map(command => run_command(command)) == state
+    expect all_reads.map(command => run_command(command)) == state
   })
 }
 
@@ -490,14 +593,14 @@ test "a closed day answers a repeat as before, and refuses anything new" with sc
     _ = output_of("publish s")
     for command in ["draw 1", "close"] { answers[command] = output_of(command) }
 
-    state = reads.map(command => run_command(command))
+    state = all_reads.map(command => run_command(command))
     for command, answer in answers { expect output_of(command) == answer }
     expect output_of("cutoff") == "the cutoff has passed\n"
     for command in ["record N3 CALL H 1", "withdraw N1", "cancel N1", "publish s"] {
       expect_refusal(command, "the day is closed")
     }
 
-    expect reads.map(command => run_command(command)) == state
+    expect all_reads.map(command => run_command(command)) == state
   })
 }
 
@@ -528,9 +631,9 @@ test "a command whose output is lost exits with 3, and prints it when it's run a
     expect process.wait_for_exit(10s) == 3
     expect process.stderr().starts_with("ledger: the command was done, but its output was lost")
 
-    state = reads.map(command => run_command(command))
+    state = all_reads.map(command => run_command(command))
     expect not output_of(write.command).is_empty()
-    expect reads.map(command => run_command(command)) == state
+    expect all_reads.map(command => run_command(command)) == state
   })
 }
 
@@ -612,7 +715,7 @@ test "whatever fails, a command is done in full or not at all" with scenarios {
   set_time_limit(120s)
   write = each(Write.all)
   with_day(write.earlier.split(';').list(), () => {
-    check_all_or_nothing("day {write.command}", reads: reads)
+    check_all_or_nothing("day {write.command}", reads: all_reads)
   })
 }
 
@@ -637,7 +740,7 @@ test "two commands at once act as if one ran after the other" with scenarios {
     ("record N2 CALL H 1", "record N2 CALL Other 1"),
   )
   with_day(["record N1 CALL H 20", "publish s"], () => {
-    check_concurrent("day {first}", "day {second}", reads: reads)
+    check_concurrent("day {first}", "day {second}", reads: all_reads)
   })
 }
 
@@ -650,7 +753,21 @@ test "a seed or the close takes its turn with another command" with scenarios {
     ("record N1 CALL H 20;withdraw N1", "close", "record N2 CALL H 1"),
   )
   with_day(earlier.split(';').list(), () => {
-    check_concurrent("day {first}", "day {second}", reads: reads)
+    check_concurrent("day {first}", "day {second}", reads: all_reads)
+  })
+}
+
+test "longs take their turn with a notice, the cutoff or other longs" with scenarios {
+  set_time_limit(120s)
+  (earlier, first, second) = each(
+    ("record N1 CALL H 20", "longs longs.csv", "record N2 CALL Ann 11"),
+    ("record N1 CALL H 20", "longs longs.csv", "cutoff"),
+    ("record N1 CALL H 20", "longs longs.csv", "longs other.csv"),
+    ("longs longs.csv", "record N1 CALL Ann 6", "record N2 CALL Ann 6"),
+  )
+  with_day([earlier], () => {
+    write_file("other.csv", longs.replace("70", "71"))
+    check_concurrent("day {first}", "day {second}", reads: all_reads)
   })
 }
 

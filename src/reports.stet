@@ -122,25 +122,45 @@ pub fn series(day: Day) -> Text {
   writer.take_text()
 }
 
+pub fn holders(day: Day) -> Text fails Refusal {
+  loaded = day.holders else fail Refusal.no_longs
+  var writer = new_table(["series", "holder", "long", "exercised"])
+  for name in loaded.by_series.keys().sorted() {
+    holdings = loaded.by_series[name]
+    for holder in holdings.keys().sorted() {
+      holding = holdings[holder]
+      writer.write_row([name, holder, "{holding.long}", "{holding.exercised}"])
+    }
+  }
+
+  writer.take_text()
+}
+
 pub table explain(refusal: Refusal) -> Text {
-  :not_open                => "no day has been opened in this folder"
-  :already_open            => "this folder's day was opened with other positions"
-  :past_cutoff             => "the cutoff has passed"
-  :closed                  => "the day is closed"
-  :too_much_interest       => "a series' short interest adds up to more than {Int.max_value()}"
-  :unknown_series          => "the series isn't among the day's positions"
-  :id_in_use               => "an earlier notice has that id"
-  :exceeds_remaining(left) => "the notice exceeds the series' remaining short interest of {left}"
-  :unknown_notice          => "there's no notice with that id"
-  :already_assigned        => "the notice has been assigned"
-  :already_cancelled       => "the notice has been cancelled"
-  :shares_dont_fit         => "the assignments don't match the notice or the accounts' short interest"
-  :nothing_waiting         => "no notices are waiting for a lot"
-  :lot_not_drawn           => "the published lot has to be drawn first"
-  :seed_in_use(lot)        => "lot {lot} already has that seed"
-  :no_lot                  => "that lot hasn't been published"
-  :not_in_lot              => "the notice isn't in the published lot"
-  :notices_pending         => "some notices are neither assigned nor cancelled"
-  :unknown_account         => "the account isn't among the day's positions"
-  :no_draw_yet             => "that lot hasn't been drawn"
+  :not_open                    => "no day has been opened in this folder"
+  :already_open                => "this folder's day was opened with other positions"
+  :past_cutoff                 => "the cutoff has passed"
+  :closed                      => "the day is closed"
+  :too_much_interest           => "a series' short interest adds up to more than {Int.max_value()}"
+  :unknown_series              => "the series isn't among the day's positions"
+  :id_in_use                   => "an earlier notice has that id"
+  :exceeds_remaining(left)     => "the notice exceeds the series' remaining short interest of {left}"
+  :unknown_notice              => "there's no notice with that id"
+  :already_assigned            => "the notice has been assigned"
+  :already_cancelled           => "the notice has been cancelled"
+  :shares_dont_fit             => "the assignments don't match the notice or the accounts' short interest"
+  :nothing_waiting             => "no notices are waiting for a lot"
+  :lot_not_drawn               => "the published lot has to be drawn first"
+  :seed_in_use(lot)            => "lot {lot} already has that seed"
+  :no_lot                      => "that lot hasn't been published"
+  :not_in_lot                  => "the notice isn't in the published lot"
+  :notices_pending             => "some notices are neither assigned nor cancelled"
+  :unknown_account             => "the account isn't among the day's positions"
+  :no_draw_yet                 => "that lot hasn't been drawn"
+  :no_longs                    => "no long positions have been loaded"
+  :other_longs                 => "other long positions have already been loaded"
+  :not_in_positions(name)      => "the series {name} isn't among the day's positions"
+  :longs_exceed_interest(name) => "the long positions in {name} add up to more than its opening short interest"
+  :already_over_long(name)     => "a holder has already exercised more of {name} than they're long"
+  :exceeds_unexercised(left)   => "the notice exceeds the holder's unexercised long position of {left}"
 }

@@ -74,9 +74,13 @@ pub fn Book.record(edit self, id: Name, contracts: Contracts) fails Refusal {
   claim if fails { identical(self, old self) }
 
   if @has(id) { fail Refusal.id_in_use }
-  if contracts > @remaining { fail Refusal.exceeds_remaining(@remaining) }
+  @check_room(contracts)
   @pending[id] = contracts
   @remaining -= contracts
+}
+
+pub fn Book.check_room(self, contracts: Contracts) fails Refusal {
+  if contracts > @remaining { fail Refusal.exceeds_remaining(@remaining) }
 }
 
 // Ends a pending notice. The lot only proposes its shares, which are checked here.

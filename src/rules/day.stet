@@ -2,8 +2,9 @@
 pub module
 
 import ./book { Book, continues }
+import ./holders { Holders }
 import ./rulebook
-import ./terms { Canceller, Ending, Name, Notice, Positions, Refusal, Shares }
+import ./terms { Canceller, Ending, Longs, Name, Notice, Positions, Refusal, Shares }
 
 pub type Event =
   | open(Positions)
@@ -14,6 +15,7 @@ pub type Event =
   | end_lot
   | cut_off
   | close
+  | load_longs(Longs)
 
 pub type Phase = not_open | open | past_cutoff | closed
 
@@ -27,6 +29,7 @@ pub type Day {
   pub readonly seeds: List<Name> = [],             // one for each lot
   pub readonly waiting: List<Name> = [],           // the notices that came after the last seed
   pub readonly undrawn: List<Name>? = none,        // the last lot's notices, until it's drawn
+  pub readonly holders: Holders? = none,           // once longs are loaded
 }
   claim if @phase is :not_open { @books.is_empty() and @entries.is_empty() }
   // Each notice is in its series' book for its full size, and no book has any other.
@@ -109,6 +112,7 @@ pub fn Day.apply(edit self, take event: Event) fails Refusal {
     :end_lot => @end_lot()
     :cut_off => @cut_off()
     :close => @close()
+    :load_longs(longs) => @load_longs(longs)
   }
 }
 
@@ -169,6 +173,7 @@ pub fn Day.is_repeat(self, event: Event) -> Bool {
     :assign(_, _) | :end_lot => false
     :cut_off => @phase is :past_cutoff | :closed
     :close => @phase is :closed
+    :load_longs(longs) => @holders is some(holders) and holders.has_longs(longs)
   }
 }
 
@@ -208,6 +213,8 @@ fn Day.record(edit self, take notice: Notice) {
   @check_before_cutoff()
   if @entries.has(notice.id) { fail Refusal.id_in_use }
   edit book = @books.get(notice.series) else fail Refusal.unknown_series
+  book.check_room(notice.contracts)  // A notice that fits neither limit is refused for this one.
+  if edit @holders is some(holders) { holders.exercise(notice) }
   book.record(notice.id, notice.contracts)
   @waiting.push(notice.id)
   @entries[notice.id] = Entry { notice, lot: @seeds.size + 1 }
@@ -224,6 +231,7 @@ fn Day.cancel(edit self, id: Name, canceller: Canceller) {
 
   entry = @entries.get(id) else fail Refusal.unknown_notice
   @books[entry.notice.series].settle(id, :cancelled(canceller))
+  if edit @holders is some(holders) { holders.release(entry.notice) }
 }
 
 fn Day.publish(edit self, take seed: Name) {
@@ -273,6 +281,31 @@ fn Day.close(edit self) {
 
   if @books.any((_, book) => not book.pending.is_empty()) { fail Refusal.notices_pending }
   @phase = :closed
+}
+
+fn Day.load_longs(edit self, longs: Longs) {
+  @check_before_cutoff()
+  if @holders is not none { fail Refusal.other_longs }
+  @check_in_positions(longs.keys())
+  for series, listed in longs {
+    if listed.values().sum(long => i128(long)) > @books[series].shorts.values().sum() {
+      fail Refusal.longs_exceed_interest(series)
+    }
+  }
+
+  var holders = Holders.new(longs)
+  for id, entry in @entries {
+    if @is_cancelled(id) { continue }
+    holders.exercise(entry.notice) catch _ { fail Refusal.already_over_long(entry.notice.series) }
+  }
+
+  @holders = holders
+}
+
+fn Day.check_in_positions(self, names: [Name]) {
+  if names.first_where(series => not @books.has(series)) is some(series) {
+    fail Refusal.not_in_positions(series)
+  }
 }
 
 fn Day.check_under_way(self) {

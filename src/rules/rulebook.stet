@@ -3,8 +3,8 @@
 pub module
 
 import ./book { Book }
-import ./day { Day, Event, Phase }
-import ./terms { Name, Shares }
+import ./day { Day, Entry, Event, Phase }
+import ./terms { Longs, Name, Shares }
 
 // Exactly when a command's event has to be accepted, unless it's a repeat.
 pub spec fn allows_new(day: Day, event: Event) -> Bool {
@@ -20,6 +20,12 @@ pub spec fn allows(day: Day, event: Event) -> Bool {
       and not day.entries.has(notice.id)
       and day.books.get(notice.series) is some(book)
       and notice.contracts <= interest_left(book)
+      and if day.holders is some(holders) {
+        exercised(day, notice.series, notice.holder) + notice.contracts
+          <= (holders.get(notice.series, notice.holder)?.long else 0)
+      } else {
+        true
+      }
     :cancel(id, :holder) => day.phase is :open and day.is_pending(id)
     :cancel(id, :desk) => day.is_pending(id)
     :publish(_) => day.undrawn is none and has_pending(day)
@@ -33,7 +39,34 @@ pub spec fn allows(day: Day, event: Event) -> Bool {
     }
     :cut_off => day.phase is :open
     :close => day.phase is :open | :past_cutoff and day.undrawn is none and not has_pending(day)
+    :load_longs(longs) => day.phase is :open
+      and day.holders is none
+      and (every series, listed in longs {
+        day.books.get(series) is some(book) and listed.values().sum() <= book.shorts.values().sum()
+      })
+      and every series: Name {
+        every holder: Name {
+          exercised(day, series, holder) <= (listed_long(longs, series, holder) else 0)
+        }
+      }
   }
+}
+
+// The contracts of a holder's notices in a series that aren't cancelled.
+pub spec fn exercised(day: Day, series: Name, holder: Name) -> Int {
+  day.entries.entry_list().sum(entry => {
+    notice = entry.value.notice
+    is_live = day.ending_of(entry.key) is not some(:cancelled(_))
+    if notice.series == series and notice.holder == holder and is_live {
+      notice.contracts
+    } else {
+      0
+    }
+  })
+}
+
+pub spec fn listed_long(longs: Longs, series: Name, holder: Name) -> Int? {
+  (try longs.get(series)).get(holder)
 }
 
 spec fn interest_left(book: Book) -> Int {
@@ -67,6 +100,11 @@ pub spec fn is_done(day: Day, event: Event) -> Bool {
     :assign(_, _) | :end_lot => false
     :cut_off => day.phase is not :not_open | :open
     :close => day.phase is :closed
+    :load_longs(longs) => day.holders is some(holders) and every series: Name {
+      holders.by_series.has(series) == longs.has(series) and every holder: Name {
+        holders.get(series, holder)?.long == listed_long(longs, series, holder)
+      }
+    }
   }
 }
 

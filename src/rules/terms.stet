@@ -16,6 +16,7 @@ pub fn is_name(text: Str) -> Bool {
 
 pub type Contracts = Int where it >= 1, "has to be at least 1"
 pub type ShortInterest = Int where it >= 0, "can't be negative"
+pub type Held = Int where it >= 0, "can't be negative"  // a long position, or a part of one
 
 // The contracts that each account is short in one series.
 pub type Shorts = Map<Name, ShortInterest>
@@ -25,6 +26,9 @@ pub type Shares = Map<Name, Contracts>
 
 // The day's open short interest, by series.
 pub type Positions = Map<Name, Shorts>
+
+// The contracts that each holder is long, by series and then by holder.
+pub type Longs = Map<Name, Map<Name, Held>>
 
 pub data Notice { id: Name, series: Name, holder: Name, contracts: Contracts }
 
@@ -55,6 +59,12 @@ pub type Refusal =
   | notices_pending
   | unknown_account
   | no_draw_yet
+  | no_longs
+  | other_longs
+  | not_in_positions(series: Name)
+  | longs_exceed_interest(series: Name)
+  | already_over_long(series: Name)
+  | exceeds_unexercised(unexercised: Int)
 
 expect is_name("XYZ   270115C00050000") and is_name("Zoë")
 expect not is_name(each("", " A1", "A1 ", "A1\u{a0}", "A\n1", "A\u{1b}[0m"))

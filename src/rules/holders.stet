@@ -1,0 +1,49 @@
+// The holders' side of the day: what each is long, and how much of it they've exercised.
+pub module
+
+import ./terms { Held, Longs, Name, Notice, Refusal }
+
+pub data Holding { long: Held, exercised: Held = 0 }
+
+pub type Holders {
+  pub readonly by_series: Map<Name, Map<Name, Holding>>,  // and then by holder
+}
+
+pub fn Holders.new(longs: Longs) -> Holders {
+  var by_series = Map<Name, Map<Name, Holding>>()
+  for series, listed in longs {
+    var holdings = Map<Name, Holding>()
+    for holder, long in listed { holdings[holder] = Holding { long } }
+    by_series[series] = holdings
+  }
+
+  Holders { by_series }
+}
+
+// Returns none if the longs don't list this holder in this series.
+pub fn Holders.get(self, series: Name, holder: Name) -> Holding? {
+  (try @by_series.get(series)).get(holder)
+}
+
+// Whether these are the longs that were loaded, in any order.
+pub fn Holders.has_longs(self, longs: Longs) -> Bool {
+  longs.size == @by_series.size and longs.all((series, listed) => {
+    @by_series.get(series) is some(holdings)
+      and listed.size == holdings.size
+      and listed.all((holder, long) => holdings.get(holder)?.long == long)
+  })
+}
+
+// Counts a notice against its holder, who is long 0 wherever they aren't listed.
+pub fn Holders.exercise(edit self, notice: Notice) fails Refusal {
+  edit holdings = @by_series.get(notice.series) else fail Refusal.exceeds_unexercised(0)
+  edit holding = holdings.get(notice.holder) else fail Refusal.exceeds_unexercised(0)
+  unexercised = holding.long - holding.exercised
+  if notice.contracts > unexercised { fail Refusal.exceeds_unexercised(unexercised) }
+  holding.exercised += notice.contracts
+}
+
+// Gives a cancelled notice's contracts back to its holder.
+pub fn Holders.release(edit self, notice: Notice) {
+  @by_series[notice.series][notice.holder].exercised -= notice.contracts
+}
