@@ -5,7 +5,7 @@ import io
 import system
 import rules/day { Event }
 import rules/lot
-import rules/terms { Contracts, Name, Notice, Refusal }
+import rules/terms { Contracts, Held, Name, Notice, Refusal }
 import store/journal
 import ./inputs
 import ./reports { Filter, Receipt }
@@ -21,6 +21,7 @@ type Command =
   | longs(positions: cli.FileOrDash)  // load a CSV of series,holder,contracts, to check notices by
   | record(id: Name, series: Name, holder: Name, contracts: Contracts)  // record a notice
   | record_all(notices: cli.FileOrDash)  // record a CSV of notice,series,holder,contracts
+  | decline(series: Name, holder: Name, contracts: Held)  // keep that many from expiry's exercise
   | withdraw(id: Name)  // cancel a notice at its holder's request, before the cutoff
   | cancel(id: Name)  // cancel a notice on the desk's own authority
   | publish(seed: Name)  // take the waiting notices into a lot, and fix its seed
@@ -32,7 +33,7 @@ type Command =
   | assignments(Filter)  // list each account's assignments
   | notices  // list the notices, and where each stands
   | series  // list each series' totals
-  | holders  // list each long position, and how much of it is exercised
+  | holders  // list each long position, and how much of it is exercised or declined
 
 Ledger is cli.Cli { folder as "DAY", command as "COMMAND" }
 
@@ -54,6 +55,10 @@ fn run(folder: Path, command: Command) -> Outcome {
       submit(folder, :record(Notice { id, series, holder, contracts }), "recorded {id}")
     :record_all(file) =>
       return record_all(folder, inputs.parse_notices(inputs.read_text(file.path())))
+    :decline(series, holder, contracts) => {
+      confirmation = "{holder} declines {contracts} in {series}"
+      submit(folder, :decline(series, holder, contracts), confirmation)
+    }
     :withdraw(id) => submit(folder, :cancel(id, :holder), "cancelled {id}")
     :cancel(id) => submit(folder, :cancel(id, :desk), "cancelled {id}")
     :publish(seed) => {

@@ -387,11 +387,11 @@ test "once longs are loaded, a holder can exercise only what they have left" wit
     for _ in 0..2 { _ = output_of("withdraw N2") }
     _ = output_of("record N3 CALL Ann 3")
     expect output_of("holders") == """
-      series,holder,long,exercised
-      CALL,Ann,10,9
-      CALL,H,70,0
-      PUT,Ann,0,0
-      PUT,H,5,0
+      series,holder,long,exercised,declined
+      CALL,Ann,10,9,0
+      CALL,H,70,0,0
+      PUT,Ann,0,0,0
+      PUT,H,5,0,0
 
       """
   })
@@ -445,6 +445,45 @@ test "longs are loaded once, before the cutoff, and can always be repeated" with
 
       expect day_files() == saved
     }
+  })
+}
+
+test "an instruction to decline replaces the last one, and never blocks a notice" with scenarios {
+  with_day(["longs longs.csv", "record N1 CALL Ann 6"], () => {
+    expect output_of("decline CALL Ann 10") == "Ann declines 10 in CALL\n"
+    _ = output_of("record N2 CALL Ann 4")
+    expect output_of("holders").contains("CALL,Ann,10,10,10\nCALL,H,70,0,0\n")
+    for contracts in [3, 0] {
+      expect output_of("decline CALL Ann {contracts}") == "Ann declines {contracts} in CALL\n"
+      expect output_of("holders").contains("CALL,Ann,10,10,{contracts}\n")
+    }
+  })
+}
+
+test "only a listed holder can decline, and no more than they're long" with scenarios {
+  with_day([], () => {
+    expect_refusal("decline CALL Ann 0", "no long positions have been loaded")
+    _ = output_of("longs longs.csv")
+    for rest in ["CALL Dee 0", "CALL ann 1", "OTHER Ann 0"] {
+      expect_refusal("decline {rest}", "the long positions don't list that holder in that series")
+    }
+
+    too_many = "the instruction exceeds the holder's long position of"
+    expect_refusal("decline CALL Ann 11", "{too_many} 10")
+    expect_refusal("decline PUT Ann 1", "{too_many} 0")
+    expect output_of("decline PUT Ann 0") == "Ann declines 0 in PUT\n"
+    expect run_command("day decline CALL Ann -1").exit_code == 2
+  })
+}
+
+test "after the cutoff or the close, an instruction can only be repeated" with scenarios {
+  (command, reason) = each(("cutoff", "the cutoff has passed"), ("close", "the day is closed"))
+  with_day(["longs longs.csv", "decline CALL Ann 2", "decline CALL Ann 3", command], () => {
+    saved = day_files()
+    expect output_of("decline CALL Ann 3") == "Ann declines 3 in CALL\n"
+    expect output_of("decline CALL H 0") == "H declines 0 in CALL\n"
+    for rest in ["Ann 2", "Ann 0", "H 3", "Dee 0"] { expect_refusal("decline CALL {rest}", reason) }
+    expect day_files() == saved
   })
 }
 
@@ -566,6 +605,7 @@ table Write  | command: Str             | earlier: Str {
   longs      | "longs longs.csv"        | "record N1 CALL H 20"
   record     | "record N2 CALL H 9"     | "record N1 CALL H 20"
   record_all | "record-all notices.csv" | "record N1 CALL H 20"
+  decline    | "decline CALL H 5"       | "longs longs.csv"
   withdraw   | "withdraw N1"            | "record N1 CALL H 20;publish s"
   cancel     | "cancel N1"              | "record N1 CALL H 20;cutoff"
   publish    | "publish s"              | "record N1 CALL H 20"
@@ -757,13 +797,14 @@ test "a seed or the close takes its turn with another command" with scenarios {
   })
 }
 
-test "longs take their turn with a notice, the cutoff or other longs" with scenarios {
+test "longs and instructions take their turn with other commands" with scenarios {
   set_time_limit(120s)
   (earlier, first, second) = each(
     ("record N1 CALL H 20", "longs longs.csv", "record N2 CALL Ann 11"),
     ("record N1 CALL H 20", "longs longs.csv", "cutoff"),
     ("record N1 CALL H 20", "longs longs.csv", "longs other.csv"),
     ("longs longs.csv", "record N1 CALL Ann 6", "record N2 CALL Ann 6"),
+    ("longs longs.csv", "decline CALL Ann 6", "cutoff"),
   )
   with_day([earlier], () => {
     write_file("other.csv", longs.replace("70", "71"))

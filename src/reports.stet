@@ -124,12 +124,18 @@ pub fn series(day: Day) -> Text {
 
 pub fn holders(day: Day) -> Text fails Refusal {
   loaded = day.holders else fail Refusal.no_longs
-  var writer = new_table(["series", "holder", "long", "exercised"])
+  var writer = new_table(["series", "holder", "long", "exercised", "declined"])
   for name in loaded.by_series.keys().sorted() {
     holdings = loaded.by_series[name]
     for holder in holdings.keys().sorted() {
       holding = holdings[holder]
-      writer.write_row([name, holder, "{holding.long}", "{holding.exercised}"])
+      writer.write_row([
+        name,
+        holder,
+        "{holding.long}",
+        "{holding.exercised}",
+        "{holding.declined}",
+      ])
     }
   }
 
@@ -163,4 +169,6 @@ pub table explain(refusal: Refusal) -> Text {
   :longs_exceed_interest(name) => "the long positions in {name} add up to more than its opening short interest"
   :already_over_long(name)     => "a holder has already exercised more of {name} than they're long"
   :exceeds_unexercised(left)   => "the notice exceeds the holder's unexercised long position of {left}"
+  :unknown_holder              => "the long positions don't list that holder in that series"
+  :exceeds_long(long)          => "the instruction exceeds the holder's long position of {long}"
 }

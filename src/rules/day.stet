@@ -4,7 +4,7 @@ pub module
 import ./book { Book, continues }
 import ./holders { Holders }
 import ./rulebook
-import ./terms { Canceller, Ending, Longs, Name, Notice, Positions, Refusal, Shares }
+import ./terms { Canceller, Ending, Held, Longs, Name, Notice, Positions, Refusal, Shares }
 
 pub type Event =
   | open(Positions)
@@ -16,6 +16,7 @@ pub type Event =
   | cut_off
   | close
   | load_longs(Longs)
+  | decline(series: Name, holder: Name, contracts: Held)
 
 pub type Phase = not_open | open | past_cutoff | closed
 
@@ -113,6 +114,7 @@ pub fn Day.apply(edit self, take event: Event) fails Refusal {
     :cut_off => @cut_off()
     :close => @close()
     :load_longs(longs) => @load_longs(longs)
+    :decline(series, holder, contracts) => @decline(series, holder, contracts)
   }
 }
 
@@ -174,6 +176,8 @@ pub fn Day.is_repeat(self, event: Event) -> Bool {
     :cut_off => @phase is :past_cutoff | :closed
     :close => @phase is :closed
     :load_longs(longs) => @holders is some(holders) and holders.has_longs(longs)
+    :decline(series, holder, contracts) =>
+      @holders is some(holders) and holders.get(series, holder)?.declined == contracts
   }
 }
 
@@ -300,6 +304,12 @@ fn Day.load_longs(edit self, longs: Longs) {
   }
 
   @holders = holders
+}
+
+fn Day.decline(edit self, series: Name, holder: Name, contracts: Held) {
+  @check_before_cutoff()
+  edit holders = @holders else fail Refusal.no_longs
+  holders.decline(series, holder, contracts)
 }
 
 fn Day.check_in_positions(self, names: [Name]) {

@@ -1,9 +1,11 @@
-// The holders' side of the day: what each is long, and how much of it they've exercised.
+// The holders' side of the day: what each is long, and how much of it they've exercised or
+// declined.
 pub module
 
 import ./terms { Held, Longs, Name, Notice, Refusal }
 
-pub data Holding { long: Held, exercised: Held = 0 }
+// `declined` is the instruction as it was given, so with `exercised` it may be more than `long`.
+pub data Holding { long: Held, exercised: Held = 0, declined: Held = 0 }
 
 pub type Holders {
   pub readonly by_series: Map<Name, Map<Name, Holding>>,  // and then by holder
@@ -46,4 +48,12 @@ pub fn Holders.exercise(edit self, notice: Notice) fails Refusal {
 // Gives a cancelled notice's contracts back to its holder.
 pub fn Holders.release(edit self, notice: Notice) {
   @by_series[notice.series][notice.holder].exercised -= notice.contracts
+}
+
+// Replaces the holder's earlier instruction.
+pub fn Holders.decline(edit self, series: Name, holder: Name, contracts: Held) fails Refusal {
+  edit holdings = @by_series.get(series) else fail Refusal.unknown_holder
+  edit holding = holdings.get(holder) else fail Refusal.unknown_holder
+  if contracts > holding.long { fail Refusal.exceeds_long(holding.long) }
+  holding.declined = contracts
 }

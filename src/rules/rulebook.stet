@@ -49,6 +49,10 @@ pub spec fn allows(day: Day, event: Event) -> Bool {
           exercised(day, series, holder) <= (listed_long(longs, series, holder) else 0)
         }
       }
+    :decline(series, holder, contracts) => day.phase is :open
+      and day.holders is some(holders)
+      and holders.get(series, holder) is some(holding)
+      and contracts <= holding.long
   }
 }
 
@@ -105,6 +109,9 @@ pub spec fn is_done(day: Day, event: Event) -> Bool {
         holders.get(series, holder)?.long == listed_long(longs, series, holder)
       }
     }
+    :decline(series, holder, contracts) => day.holders is some(holders)
+      and holders.get(series, holder) is some(holding)
+      and holding.declined == contracts
   }
 }
 

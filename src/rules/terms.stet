@@ -65,6 +65,8 @@ pub type Refusal =
   | longs_exceed_interest(series: Name)
   | already_over_long(series: Name)
   | exceeds_unexercised(unexercised: Int)
+  | unknown_holder
+  | exceeds_long(long: Int)
 
 expect is_name("XYZ   270115C00050000") and is_name("Zoë")
 expect not is_name(each("", " A1", "A1 ", "A1\u{a0}", "A\n1", "A\u{1b}[0m"))
