@@ -1,17 +1,34 @@
 // Reads the CSV files that the desk is given.
 import csv
 import io
-import rules/terms { Contracts, Held, Longs, Name, Notice, Positions, ShortInterest }
+import rules/terms {
+  Contracts, Held, Kind, Longs, Money, Name, Notice, Positions, Price, Quote, Quotes, ShortInterest,
+}
 
 pub data BadInput { message: Text }
 
 data PositionRow { series: Name, account: Name, contracts: ShortInterest }
 data LongRow { series: Name, holder: Name, contracts: Held }
 data NoticeRow { notice: Name, series: Name, holder: Name, contracts: Contracts }
+data QuoteRow { series: Name, kind: Kind, strike: PriceText, price: PriceText }
 
 PositionRow is csv.Csv
 LongRow is csv.Csv
 NoticeRow is csv.Csv
+QuoteRow is csv.Csv { kind as "type" }
+
+// A Decimal's own reader would take more, such as a sign.
+type PriceText = Text
+  where is_price(it), "has to be one to nine digits, then optionally a point and one to four more"
+
+fn is_price(text: Str) -> Bool {
+  (whole, fraction) = text.cut('.')
+  is_digits(whole, 9) and if fraction is some(digits) { is_digits(digits, 4) } else { true }
+}
+
+fn is_digits(text: Str, most: Int) -> Bool {
+  1 <= text.size <= most and text.bytes.all(byte => byte.is_digit())
+}
 
 // Reads standard input if there's no path.
 pub fn read_text(path: Path?) -> Text {
@@ -72,6 +89,29 @@ pub fn parse_notices(text: Str) -> List<Notice> {
     Notice { id: row.notice, series: row.series, holder: row.holder, contracts: row.contracts }
   })
 }
+
+pub fn parse_quotes(text: Str) -> Quotes {
+  var quotes: Quotes = Map()
+  for (line, row) in parse_rows<QuoteRow>(text) {
+    if quotes.has(row.series) {
+      fail BadInput { message: "line {line}: {row.series} is listed twice" }
+    }
+
+    quotes[row.series] = Quote {
+      kind: row.kind,
+      strike: to_price(row.strike),
+      price: to_price(row.price),
+    }
+  }
+
+  if quotes.is_empty() {
+    fail BadInput { message: "there are no series in the input" }
+  }
+
+  quotes
+}
+
+fn to_price(text: PriceText) -> Price { Money.read(text) else panic("a price's digits fit") }
 
 // Returns each row with its line number.
 fn parse_rows<T: csv.Csv + Owned>(text: Str) -> List<(Int, T)> {

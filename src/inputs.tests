@@ -33,6 +33,42 @@ expect parse_longs(
 
 expect parse_longs(each("", longs_header, "S,Ann,1\n", "{header}S,Ann,1\n")) fails BadInput { .. }
 
+const quotes_header = "series,type,strike,price\n"
+
+test "a strike and a price are read exactly" {
+  cases: List<(Text, Price)> = [
+    ("50", 50),
+    ("50.00", 50),
+    ("000000050.0", 50),
+    ("0", 0),
+    ("0.0001", 0.0001),
+    ("999999999.9999", 999_999_999.9999),
+  ]
+  for (text, price) in cases {
+    expect parse_quotes("{quotes_header}S,put,{text},1\nT,call,2,{text}\n") == Map.of_pairs([
+      ("S", Quote { kind: :put, strike: price, price: 1 }),
+      ("T", Quote { kind: :call, strike: 2, price }),
+    ])
+  }
+}
+
+test "a strike or a price in any other form is rejected" {
+  bad = each("", ".", "5.", ".5", "+5", "-0", "5e1", " 5", "5 ", "1_0", "1.2.3", "٥")
+  expect parse_quotes("{quotes_header}S,call,{each("{bad},1", "1,{bad}")}\n") fails BadInput { .. }
+}
+
+expect parse_quotes(
+  "{quotes_header}S,call,1,{each("0000000050", "1000000000", "50.00000")}\n"
+) fails BadInput { .. }
+
+expect parse_quotes(
+  "{quotes_header}S,{each("Call", "PUT", "c", "", "put ", "0")},1,1\n"
+) fails BadInput { .. }
+
+expect parse_quotes(
+  each("", quotes_header, "S,put,1,1\n", "{quotes_header}S,put,1,1\nS,put,1,1\n")
+) fails BadInput { .. }
+
 test "damaged input is read or refused, without a panic" (position: u16, new_byte: u8?) {
   var input = copy "{header}S,A,10\n\"S\",B,2\r\n".bytes
   at = Int(position) % input.size

@@ -27,6 +27,7 @@ type Command =
   | publish(seed: Name)  // take the waiting notices into a lot, and fix its seed
   | draw(lot: Int)  // assign a published lot, and print each account's list
   | cutoff  // stop taking notices and withdrawals
+  | expire(prices: cli.FileOrDash)  // exercise automatically, by a CSV of series,type,strike,price
   | close  // end the day, once every notice is assigned or cancelled
   | verify  // draw every lot again from its seed, and compare it with the journal
   | status  // show the day's phase, and each lot's seed
@@ -67,6 +68,11 @@ fn run(folder: Path, command: Command) -> Outcome {
     }
     :draw(number) => draw(folder, number)
     :cutoff => submit(folder, :cut_off, "the cutoff has passed")
+    :expire(file) => {
+      quotes = inputs.parse_quotes(inputs.read_text(file.path()))
+      day = journal.update(folder, (edit change) => change.apply(:expire(quotes)))
+      reports.automatic_notices(day)
+    }
     :close => submit(folder, :close, "the day is closed")
     :verify => return verify(folder)
     :status => reports.status(journal.load(folder))

@@ -87,14 +87,31 @@ pub fn status(day: Day) -> Text {
   text
 }
 
-pub fn notices(day: Day) -> Text {
-  var writer = new_table(["notice", "series", "holder", "contracts", "state"])
-  for id, entry in day.entries {
-    notice = entry.notice
-    writer.write_row([id, notice.series, notice.holder, "{notice.contracts}", state(day, entry)])
-  }
+const notice_columns: List<Text> = ["notice", "series", "holder", "contracts", "state"]
 
+pub fn notices(day: Day) -> Text {
+  var writer = new_table(notice_columns)
+  for _, entry in day.entries { write_notice(edit writer, day, entry) }
   writer.take_text()
+}
+
+// The notices that expiry made, as they now stand.
+pub fn automatic_notices(day: Day) -> Text {
+  expiry = day.expiry else panic("the day has expired")
+  var writer = new_table(notice_columns)
+  for id in expiry.notices { write_notice(edit writer, day, day.entries[id]) }
+  writer.take_text()
+}
+
+fn write_notice(edit writer: csv.Writer, day: Day, entry: Entry) {
+  notice = entry.notice
+  writer.write_row([
+    notice.id,
+    notice.series,
+    notice.holder,
+    "{notice.contracts}",
+    state(day, entry),
+  ])
 }
 
 fn state(day: Day, entry: Entry) -> Text {
@@ -171,4 +188,6 @@ pub table explain(refusal: Refusal) -> Text {
   :exceeds_unexercised(left)   => "the notice exceeds the holder's unexercised long position of {left}"
   :unknown_holder              => "the long positions don't list that holder in that series"
   :exceeds_long(long)          => "the instruction exceeds the holder's long position of {long}"
+  :before_cutoff               => "the cutoff hasn't passed yet"
+  :already_expired             => "the day has already expired with other values"
 }

@@ -4,7 +4,7 @@ pub module
 import ./book { Book, continues }
 import ./holders { Holders }
 import ./rulebook
-import ./terms { Canceller, Ending, Held, Longs, Name, Notice, Positions, Refusal, Shares }
+import ./terms { Canceller, Ending, Held, Longs, Name, Notice, Positions, Quotes, Refusal, Shares }
 
 pub type Event =
   | open(Positions)
@@ -17,11 +17,15 @@ pub type Event =
   | close
   | load_longs(Longs)
   | decline(series: Name, holder: Name, contracts: Held)
+  | expire(Quotes)  // records the automatic notices too
 
 pub type Phase = not_open | open | past_cutoff | closed
 
 // Lots count from 1. A notice belongs to the first one that's published after it's recorded.
 pub data Entry { notice: Notice, lot: Int }
+
+// What the day expired with, and the ids of the notices that this made, in order.
+pub data Expiry { quotes: Quotes, notices: List<Name> }
 
 pub type Day {
   pub readonly phase: Phase = :not_open,
@@ -31,6 +35,7 @@ pub type Day {
   pub readonly waiting: List<Name> = [],           // the notices that came after the last seed
   pub readonly undrawn: List<Name>? = none,        // the last lot's notices, until it's drawn
   pub readonly holders: Holders? = none,           // once longs are loaded
+  pub readonly expiry: Expiry? = none,
 }
   claim if @phase is :not_open { @books.is_empty() and @entries.is_empty() }
   // Each notice is in its series' book for its full size, and no book has any other.
@@ -115,6 +120,7 @@ pub fn Day.apply(edit self, take event: Event) fails Refusal {
     :close => @close()
     :load_longs(longs) => @load_longs(longs)
     :decline(series, holder, contracts) => @decline(series, holder, contracts)
+    :expire(quotes) => @expire(quotes)
   }
 }
 
@@ -178,6 +184,7 @@ pub fn Day.is_repeat(self, event: Event) -> Bool {
     :load_longs(longs) => @holders is some(holders) and holders.has_longs(longs)
     :decline(series, holder, contracts) =>
       @holders is some(holders) and holders.get(series, holder)?.declined == contracts
+    :expire(quotes) => @expiry is some(expiry) and expiry.quotes == quotes
   }
 }
 
@@ -215,6 +222,11 @@ fn Day.record(edit self, take notice: Notice) {
   claim if succeeds { @entries.get(old notice.id)?.notice == old notice }
 
   @check_before_cutoff()
+  @enter(notice)
+}
+
+// Adds a notice, whether a holder sent it or expiry made it.
+fn Day.enter(edit self, take notice: Notice) {
   if @entries.has(notice.id) { fail Refusal.id_in_use }
   edit book = @books.get(notice.series) else fail Refusal.unknown_series
   book.check_room(notice.contracts)  // A notice that fits neither limit is refused for this one.
@@ -310,6 +322,33 @@ fn Day.decline(edit self, series: Name, holder: Name, contracts: Held) {
   @check_before_cutoff()
   edit holders = @holders else fail Refusal.no_longs
   holders.decline(series, holder, contracts)
+}
+
+fn Day.expire(edit self, take quotes: Quotes) {
+  holders = @holders else fail Refusal.no_longs
+  @check_under_way()
+  if @phase is :open { fail Refusal.before_cutoff }
+  @check_in_positions(quotes.keys())
+  if @expiry is not none { fail Refusal.already_expired }
+
+  all_due = holders.due(quotes)
+  var notices = List<Name>(), number = 0
+  for due in all_due {
+    id = @next_automatic_id(edit number)
+    @enter(Notice { id, series: due.series, holder: due.holder, contracts: due.contracts })
+    notices.push(id)
+  }
+
+  @expiry = Expiry { quotes, notices }
+}
+
+// Moves `number` on to that of the next id which the day hasn't used.
+fn Day.next_automatic_id(self, edit number: Int) -> Name {
+  loop {
+    number += 1
+    id: Name = "auto-{number}"
+    if not @entries.has(id) { return id }
+  }
 }
 
 fn Day.check_in_positions(self, names: [Name]) {

@@ -2,7 +2,7 @@
 // declined.
 pub module
 
-import ./terms { Held, Longs, Name, Notice, Refusal }
+import ./terms { Contracts, Held, Longs, Name, Notice, Quote, Quotes, Refusal }
 
 // `declined` is the instruction as it was given, so with `exercised` it may be more than `long`.
 pub data Holding { long: Held, exercised: Held = 0, declined: Held = 0 }
@@ -56,4 +56,30 @@ pub fn Holders.decline(edit self, series: Name, holder: Name, contracts: Held) f
   edit holding = holdings.get(holder) else fail Refusal.unknown_holder
   if contracts > holding.long { fail Refusal.exceeds_long(holding.long) }
   holding.declined = contracts
+}
+
+pub data Due { series: Name, holder: Name, contracts: Contracts }
+
+// What expiry exercises, by series and then holder. The journal saves only the quotes, so the same
+// day has to keep giving the same list in later releases.
+pub fn Holders.due(self, quotes: Quotes) -> List<Due> {
+  var due = List<Due>()
+  for series in quotes.keys().sorted() {
+    if not is_in_the_money(quotes[series]) { continue }
+    holdings = @by_series.get(series) else continue
+    for holder in holdings.keys().sorted() {
+      holding = holdings[holder]
+      contracts = holding.long - holding.exercised - holding.declined
+      if contracts > 0 { due.push(Due { series, holder, contracts }) }
+    }
+  }
+
+  due
+}
+
+fn is_in_the_money(quote: Quote) -> Bool {
+  match quote.kind {
+    :call => quote.price - quote.strike >= 0.01
+    :put => quote.strike - quote.price >= 0.01
+  }
 }

@@ -53,6 +53,10 @@ pub spec fn allows(day: Day, event: Event) -> Bool {
       and day.holders is some(holders)
       and holders.get(series, holder) is some(holding)
       and contracts <= holding.long
+    :expire(quotes) => day.phase is :past_cutoff
+      and day.holders is not none
+      and day.expiry is none
+      and every series, _ in quotes { day.books.has(series) }
   }
 }
 
@@ -112,6 +116,8 @@ pub spec fn is_done(day: Day, event: Event) -> Bool {
     :decline(series, holder, contracts) => day.holders is some(holders)
       and holders.get(series, holder) is some(holding)
       and holding.declined == contracts
+    :expire(quotes) => day.expiry is some(expiry)
+      and every series: Name { expiry.quotes.get(series) == quotes.get(series) }
   }
 }
 

@@ -32,6 +32,16 @@ pub type Longs = Map<Name, Map<Name, Held>>
 
 pub data Notice { id: Name, series: Name, holder: Name, contracts: Contracts }
 
+pub type Money = Decimal(4)
+pub type Price = Money where 0 <= it < 1_000_000_000
+pub type Kind = call | put
+
+// An expiring series, and its underlying's closing price.
+pub data Quote { kind: Kind, strike: Price, price: Price }
+
+// The series that expire today.
+pub type Quotes = Map<Name, Quote>
+
 pub type Canceller = holder | desk
 
 // How a notice ended.
@@ -67,6 +77,8 @@ pub type Refusal =
   | exceeds_unexercised(unexercised: Int)
   | unknown_holder
   | exceeds_long(long: Int)
+  | before_cutoff
+  | already_expired
 
 expect is_name("XYZ   270115C00050000") and is_name("Zoë")
 expect not is_name(each("", " A1", "A1 ", "A1\u{a0}", "A\n1", "A\u{1b}[0m"))
