@@ -1006,6 +1006,7 @@ type Id = Int where 0 <= it <= 5
 type Amount = Int where 1 <= it <= 4
 type Series = x | y
 type Holder = ann | bob
+type Declined = Int where 0 <= it <= 4
 type Seed = red | blue | unused
 type Stage = waiting | in_lot | assigned | withdrawn | cancelled
 
@@ -1019,6 +1020,33 @@ type Step =
   | cutoff
   | close
   | crash
+  | longs(LongsFile)
+  | decline(Series, Holder, Declined)
+  | expire(PricesFile)
+
+// A holder may have taken an id that expiry would use.
+fn id_text(id: Id) -> Text {
+  if id % 2 == 0 { "{id}" } else { "auto-{id}" }
+}
+
+type LongsFile = full | uneven | partial | too_many
+
+fn LongsFile.rows(self) -> List<(Series, Holder, Int)> {
+  match self {
+    :full => [(:y, :bob, 2), (:x, :bob, 3), (:x, :ann, 3), (:y, :ann, 2)]
+    :uneven => [(:x, :ann, 5), (:x, :bob, 0), (:y, :bob, 4)]
+    :partial => [(:x, :bob, 4), (:x, :ann, 1)]
+    :too_many => [(:x, :ann, 1), (:y, :ann, 3), (:y, :bob, 2)]
+  }
+}
+
+// Series x is a call, and y is a put. One that's left out doesn't expire today.
+table PricesFile | rows: Str                          | x_is_in_the_money: Bool | y_is_in_the_money: Bool {
+  both           | "y,put,9,8.99\nx,call,8.98,8.99\n" | true                    | true
+  only_x         | "x,call,5,9\ny,put,9,8.9901\n"     | true                    | false
+  only_y         | "y,put,9,0\n"                      | false                   | true
+  neither        | "x,call,9,9.0099\n"                | false                   | false
+}
 
 const model_shorts = [("x", "A", 4), ("x", "B", 2), ("x", "C", 0), ("y", "A", 1), ("y", "B", 3)]
 
@@ -1035,28 +1063,37 @@ fn ModelNotice.is_cancelled(self) -> Bool { @stage is :withdrawn | :cancelled }
 
 // The spec in its plainest form. It doesn't say which accounts are drawn.
 data Model {
-  notices: Map<Int, ModelNotice> = Map(),
+  notices: Map<Text, ModelNotice> = Map(),
   seeds: List<Text> = [],
   awaits_draw: Bool = false,
   is_past_cutoff: Bool = false,
   is_closed: Bool = false,
+  longs: LongsFile? = none,
+  declined: Map<(Series, Holder), Int> = Map(),
+  prices: PricesFile? = none,
+  automatic: List<Text> = [],
 }
 
 // Returns whether the command should succeed.
 fn Model.step(edit self, step: Step) -> Bool {
   match step {
     :record(id, series, holder, contracts) => {
-      if @notices.get(id) is some(had) {
+      if @notices.get(id_text(id)) is some(had) {
         return (had.series, had.holder, had.contracts) == (series, holder, contracts)
           and not had.is_cancelled()
       }
 
       exercised = @total(series, other => not other.is_cancelled())
       if @is_past_cutoff or exercised + contracts > short_interest(series) { return false }
-      @notices[id] = ModelNotice { series, holder, contracts, lot: @seeds.size + 1 }
+      if @longs is some(file)
+          and @exercised(series, holder) + contracts > (file.long(series, holder) else 0) {
+        return false
+      }
+
+      @notices[id_text(id)] = ModelNotice { series, holder, contracts, lot: @seeds.size + 1 }
     }
     :withdraw(id) | :cancel(id) => {
-      edit notice = @notices.get(id) else return false
+      edit notice = @notices.get(id_text(id)) else return false
       if notice.is_cancelled() { return true }
       if notice.stage is :assigned or (step is :withdraw(_) and @is_past_cutoff) { return false }
       notice.stage = if step is :withdraw(_) { :withdrawn } else { :cancelled }
@@ -1083,9 +1120,63 @@ fn Model.step(edit self, step: Step) -> Bool {
       @is_closed = true
     }
     :crash => {}
+    :longs(file) => {
+      if @longs is some(had) { return had == file }
+      if @is_past_cutoff { return false }
+      for series in Series.all {
+        total = Holder.all.sum(holder => file.long(series, holder) else 0)
+        if total > short_interest(series) { return false }
+        if Holder.all.any(
+          holder => @exercised(series, holder) > (file.long(series, holder) else 0)
+        ) {
+          return false
+        }
+      }
+
+      @longs = file
+    }
+    :decline(series, holder, contracts) => {
+      file = @longs else return false
+      long = file.long(series, holder) else return false
+      if @declined_by(series, holder) == contracts { return true }
+      if @is_past_cutoff or contracts > long { return false }
+      @declined[(series, holder)] = contracts
+    }
+    :expire(given) => {
+      if @prices is some(had) { return had == given }
+      file = @longs else return false
+      if not @is_past_cutoff or @is_closed { return false }
+      @prices = given
+      if given.x_is_in_the_money { @exercise_the_rest(file, :x) }
+      if given.y_is_in_the_money { @exercise_the_rest(file, :y) }
+    }
   }
 
   true
+}
+
+fn Model.exercise_the_rest(edit self, file: LongsFile, series: Series) {
+  for holder in Holder.all {
+    long = file.long(series, holder) else 0
+    contracts = long - @exercised(series, holder) - @declined_by(series, holder)
+    if contracts <= 0 { continue }
+    ids = List.filled_by(@notices.size + 1, at => "auto-{at + 1}")
+    id = ids.first_where(free => not @notices.has(free)) else panic("one of them is free")
+    @notices[id] = ModelNotice { series, holder, contracts, lot: @seeds.size + 1 }
+    @automatic.push(id)
+  }
+}
+
+fn LongsFile.long(self, series: Series, holder: Holder) -> Int? {
+  @rows().first_where(row => (row.0, row.1) == (series, holder)).map(row => row.2)
+}
+
+fn Model.exercised(self, series: Series, holder: Holder) -> Int {
+  @total(series, notice => notice.holder == holder and not notice.is_cancelled())
+}
+
+fn Model.declined_by(self, series: Series, holder: Holder) -> Int {
+  @declined.get((series, holder)) else 0
 }
 
 fn Model.text_of(self, seed: Seed) -> Text {
@@ -1114,23 +1205,39 @@ fn short_interest(series: Series) -> Int {
 
 fn play(edit model: Model, step: Step) {
   command = match step {
-    :record(id, series, holder, contracts) => "record {id} {series.name} {holder.name} {contracts}"
-    :withdraw(id) => "withdraw {id}"
-    :cancel(id) => "cancel {id}"
+    :record(id, series, holder, contracts) =>
+      "record {id_text(id)} {series.name} {holder.name} {contracts}"
+    :withdraw(id) => "withdraw {id_text(id)}"
+    :cancel(id) => "cancel {id_text(id)}"
     :publish(seed) => "publish {model.text_of(seed)}"
     :draw => "draw {model.seeds.size}"
     :draw_first => "draw 1"
     :cutoff => "cutoff"
     :close => "close"
     :crash => return power_loss()
+    :longs(_) => "longs -"
+    :decline(series, holder, contracts) => "decline {series.name} {holder.name} {contracts}"
+    :expire(_) => "expire -"
   }
 
-  expect run_command("day {command}").exit_code == if model.step(step) { 0 } else { 1 }
+  input = match step {
+    :longs(file) =>
+      longs_header + file.rows().map(row => "{row.0.name},{row.1.name},{row.2}\n").join("")
+    :expire(file) => "{prices_header}{file.rows}"
+    else => ""
+  }
+
+  ran = run_command("day {command}", input: input)
+  expect ran.exit_code == if model.step(step) { 0 } else { 1 }
+  if step is :expire(_) and ran.exit_code == 0 {
+    expect ran.stdout == model.notice_list(model.automatic)
+  }
 }
 
-fn expect_reports(model: Model) {
+fn Model.notice_list(self, ids: [Text]) -> Text {
   var notice_rows = "notice,series,holder,contracts,state\n"
-  for id, notice in model.notices {
+  for id in ids {
+    notice = @notices[id]
     state = match notice.stage {
       :waiting => "waiting"
       :in_lot => "pending in lot {notice.lot}"
@@ -1142,7 +1249,26 @@ fn expect_reports(model: Model) {
     notice_rows.add("{id},{notice.series.name},{notice.holder.name},{notice.contracts},{state}\n")
   }
 
-  expect output_of("notices") == notice_rows
+  notice_rows
+}
+
+fn expect_holders(model: Model) {
+  file = model.longs else return expect_refusal("holders", "no long positions have been loaded")
+  var rows = "series,holder,long,exercised,declined\n"
+  for series in Series.all {
+    for holder in Holder.all {
+      long = file.long(series, holder) else continue
+      (exercised, declined) = (model.exercised(series, holder), model.declined_by(series, holder))
+      rows.add("{series.name},{holder.name},{long},{exercised},{declined}\n")
+    }
+  }
+
+  expect output_of("holders") == rows
+}
+
+fn expect_reports(model: Model) {
+  expect output_of("notices") == model.notice_list(model.notices.keys())
+  expect_holders(model)
 
   var series_rows = "series,short_interest,assigned,pending,remaining\n"
   for series in Series.all {
@@ -1188,40 +1314,76 @@ test "any day follows the model, and its printed lists keep the rules" (
       play(edit model, step)
     }
 
-    expect_reports(model)
-    for step in [
-      Step.draw,
-      Step.publish(:red),
-      Step.draw,
-      Step.publish(:unused),
-      Step.draw,
-      Step.close,
-    ] {
-      play(edit model, step)
-    }
-
-    expect model.is_closed
-    for step in late_steps { play(edit model, step) }
-    expect_reports(model)
-    _ = output_of("verify")
-
-    listed = csv.decode<ListedShare>(output_of("assignments"), ',')
-    expect listed.all(row => model.notices.has(row.notice))
-    for id, notice in model.notices {
-      shares = listed.filter(row => row.notice == id)
-      expect shares.all(row => row.series == notice.series.name and row.lot == notice.lot)
-      expect shares.sum(row => row.contracts)
-        == if notice.is_cancelled() { 0 } else { notice.contracts }
-    }
-
-    for (series, account, short) in model_shorts {
-      shares = listed.filter(row => row.series == series and row.account == account)
-      expect shares.sum(row => row.contracts) <= short
-    }
+    expect_day_ends(edit model, late_steps)
   })
 }
 
-data ListedShare { account: Text, series: Text, notice: Int, lot: Int, contracts: Int }
+test "any expiry day follows the model too" (
+  first_steps: List<Step>,
+  file: LongsFile,
+  steps: List<Step>,
+  steps_after_cutoff: List<Step>,
+  prices_file: PricesFile,
+  steps_after_expiry: List<Step>,
+  late_steps: List<Step>,
+) with scenarios {
+  rows = model_shorts.map(((series, account, short)) => "{series},{account},{short}\n")
+  with_files(() => {
+    expect run_command("day open -", input: "series,account,contracts\n{rows.join("")}").exit_code
+      == 0
+
+    // Steps in any order seldom get as far as an expiry, so these come in the order of a real day.
+    var model = Model {}
+    for step in first_steps.first_items(3) + [Step.longs(file), Step.longs(:full)] + steps {
+      if step is not :cutoff | :close { play(edit model, step) }
+    }
+
+    for step in [Step.cutoff]
+        + steps_after_cutoff
+        + [Step.expire(prices_file)]
+        + steps_after_expiry {
+      if step is not :close { play(edit model, step) }
+    }
+
+    expect_day_ends(edit model, late_steps)
+  })
+}
+
+// Draws what's pending, closes the day, and checks what it printed against the model and the rules.
+fn expect_day_ends(edit model: Model, late_steps: [Step]) {
+  expect_reports(model)
+  for step in [
+    Step.draw,
+    Step.publish(:red),
+    Step.draw,
+    Step.publish(:unused),
+    Step.draw,
+    Step.close,
+  ] {
+    play(edit model, step)
+  }
+
+  expect model.is_closed
+  for step in late_steps { play(edit model, step) }
+  expect_reports(model)
+  _ = output_of("verify")
+
+  listed = csv.decode<ListedShare>(output_of("assignments"), ',')
+  expect listed.all(row => model.notices.has(row.notice))
+  for id, notice in model.notices {
+    shares = listed.filter(row => row.notice == id)
+    expect shares.all(row => row.series == notice.series.name and row.lot == notice.lot)
+    expect shares.sum(row => row.contracts)
+      == if notice.is_cancelled() { 0 } else { notice.contracts }
+  }
+
+  for (series, account, short) in model_shorts {
+    shares = listed.filter(row => row.series == series and row.account == account)
+    expect shares.sum(row => row.contracts) <= short
+  }
+}
+
+data ListedShare { account: Text, series: Text, notice: Text, lot: Int, contracts: Int }
 
 ListedShare is csv.Csv
 
