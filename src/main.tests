@@ -763,6 +763,37 @@ test "a used seed is refused by the first lot that has it" with scenarios {
   })
 }
 
+// A day as the first release with expiry wrote it. Its journal has the quotes and not the automatic
+// notices, so this fails if a later release would make other notices of them. Never write it anew.
+const expiry_day = embed "golden_expiry/"
+
+test "an earlier expiry day replays with the same automatic notices" with scenarios {
+  with_files(() => {
+    for (name, contents) in expiry_day { write_file("day/{name}", contents) }
+    expect output_of("verify") == "lot 1 matches its seed\n"
+    expect output_of("notices") == """
+      notice,series,holder,contracts,state
+      auto-1,CALL,Bob,2,cancelled by holder
+      auto-3,CALL,Ann,6,assigned in lot 1
+      auto-2,CALL,Ann,4,assigned in lot 1
+      auto-4,CALL,Bob,20,assigned in lot 1
+      auto-5,CALL,ann,7,cancelled by desk
+      auto-6,PUT,Bob,5,assigned in lot 1
+
+      """
+    expect output_of("holders") == """
+      series,holder,long,exercised,declined
+      CALL,Ann,10,10,0
+      CALL,Bob,70,20,50
+      CALL,ann,7,0,0
+      NEAR,Cy,3,0,0
+      PUT,Ann,0,0,0
+      PUT,Bob,5,5,0
+
+      """
+  })
+}
+
 const reads: List<Text> = ["day status", "day notices", "day assignments", "day series"]
 
 // These may be refused, as a day needn't have longs.

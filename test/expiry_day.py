@@ -1,0 +1,96 @@
+#!/usr/bin/env python3
+"""Runs a large expiry day through $PROGRAM, with real kills, and works out its notices apart."""
+import csv
+import io
+import itertools
+import os
+import random
+import subprocess
+import sys
+import time
+from collections import Counter
+from decimal import Decimal
+
+SERIES = int(sys.argv[1]) if len(sys.argv) > 1 else 20_000  # Pass more to time a larger day.
+HOLDERS_PER_SERIES = 10
+LEDGER = [os.environ["PROGRAM"], "day"]
+rng = random.Random(1)
+
+
+def run(*args):
+    started = time.monotonic()
+    done = subprocess.run(LEDGER + list(args), capture_output=True, encoding="utf-8")
+    assert done.returncode == 0, (args, done.returncode, done.stderr)
+    print(f"{time.monotonic() - started:6.2f} s  {args[0]}")
+    return list(csv.reader(io.StringIO(done.stdout)))[1:]
+
+
+def save(name, header, rows):
+    with open(name, "w", encoding="utf-8", newline="") as file:
+        csv.writer(file).writerows([header.split(",")] + rows)
+    return name
+
+
+names = [f"S{series}" for series in range(SERIES)]
+longs = {
+    (series, f"{rng.choice('HhéＡ😀')}{holder}"): rng.randint(0, 40)
+    for series in names
+    for holder in rng.sample(range(5_000), HOLDERS_PER_SERIES)
+}
+
+# Each series is short just what it's long, so expiry may take its last contract.
+shorts = [(series, f"A{at}", long) for at, ((series, _), long) in enumerate(longs.items())]
+run("open", save("positions.csv", "series,account,contracts", shorts))
+run("longs", save("longs.csv", "series,holder,contracts", [(*k, n) for k, n in longs.items()]))
+
+early = rng.sample([position for position, long in longs.items() if long], len(longs) // 2)
+exercised = Counter({position: rng.randint(1, longs[position]) for position in early})
+notices = [(f"auto-{3 * at + 1}", *position, exercised[position]) for at, position in enumerate(early)]
+run("record-all", save("notices.csv", "notice,series,holder,contracts", notices))
+
+declined = Counter({position: rng.randint(1, longs[position]) for position in early[:3]})
+for position, contracts in declined.items():
+    run("decline", *position, str(contracts))
+
+run("cutoff")
+run("cancel", notices[-1][0])
+exercised[early[-1]] = 0
+
+prices, in_the_money = [], set()
+for series in names[SERIES // 10 :]:
+    kind, strike = rng.choice(["call", "put"]), Decimal(rng.randrange(10**4, 10**12)) / 10**4
+    price = strike + Decimal(rng.choice([-5000, -100, -99, 0, 99, 100, 5000])) / 10**4
+    prices.append((series, kind, strike, price))
+    if (price - strike if kind == "call" else strike - price) >= Decimal("0.01"):
+        in_the_money.add(series)
+
+used = {notice[0] for notice in notices}
+free_ids = (name for n in itertools.count(1) if (name := f"auto-{n}") not in used)
+in_order = sorted(longs, key=lambda position: [name.encode() for name in position])
+automatic = []
+for position in in_order:
+    due = longs[position] - exercised[position] - declined[position]
+    if position[0] in in_the_money and due > 0:
+        automatic.append([next(free_ids), *position, str(due), "waiting"])
+        exercised[position] += due
+
+save("prices.csv", "series,type,strike,price", prices)
+for delay in [0.1, 0.2, 0.3]:
+    victim = subprocess.Popen(LEDGER + ["expire", "prices.csv"], stdout=subprocess.DEVNULL)
+    time.sleep(delay)
+    victim.kill()
+    victim.wait()
+    assert run("notices")[len(notices) :] in ([], automatic)
+
+assert run("expire", "prices.csv") == automatic
+assert run("holders") == [
+    [*position, str(longs[position]), str(exercised[position]), str(declined[position])]
+    for position in in_order
+]
+
+run("publish", "the seed")
+assert sum(int(row[-1]) for row in run("draw", "1")) == sum(exercised.values())
+run("close")
+run("verify")
+assert run("expire", "prices.csv") == [[*row[:-1], "assigned in lot 1"] for row in automatic]
+print(f"{len(longs)} long positions, {len(automatic)} automatic notices")
