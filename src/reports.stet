@@ -188,6 +188,7 @@ pub table explain(refusal: Refusal) -> Text {
   :exceeds_unexercised(left)   => "the notice exceeds the holder's unexercised long position of {left}"
   :unknown_holder              => "the long positions don't list that holder in that series"
   :exceeds_long(long)          => "the instruction exceeds the holder's long position of {long}"
+  :already_declined            => "the holder already declines that many"
   :before_cutoff               => "the cutoff hasn't passed yet"
   :already_expired             => "the day has already expired with other values"
 }

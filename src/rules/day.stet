@@ -1,8 +1,11 @@
 // A clearing day. It changes only by events, so replaying them rebuilds it exactly.
 pub module
 
+part proofs/exercised
+
 import ./book { Book, continues }
-import ./holders { Holders }
+import ./holders { Due, Holders }
+import ./proofs/keys { same_keys }
 import ./rulebook
 import ./terms { Canceller, Ending, Held, Longs, Name, Notice, Positions, Quotes, Refusal, Shares }
 
@@ -72,6 +75,26 @@ pub type Day {
   claim if @phase is :closed {
     every _, book in @books { book.pending.is_empty() }
   }
+  // No holder has exercised more than they're long, and their totals are never out of date.
+  claim if @holders is some(holders) {
+    every series: Name {
+      every holder: Name {
+        rulebook.live_total(@entries.entry_list(), @books, series, holder)
+            == holders.exercised_by(series, holder)
+          and holders.exercised_by(series, holder) <= holders.long_of(series, holder)
+      }
+    }
+  }
+  // There's always enough short interest for all that the holders could still exercise.
+  claim every series, book in @books {
+    book.remaining
+      == book.shorts.values().sum()
+        - rulebook.live_total(@entries.entry_list(), @books, series, none)
+  }
+  claim if @holders is some(holders) {
+    @phase is not :not_open
+      and every series, book in @books { holders.unexercised_in(series) <= book.remaining }
+  }
   // No notice is forgotten, no ending or position is changed, and a closed day stays closed.
   claim every method {
     every id, entry in old @entries { @entries.get(id) == entry }
@@ -92,6 +115,10 @@ pub type Day {
   claim every method {
     every index, seed in old @seeds { @seeds.get(index) == seed }
   }
+  // A day expires at most once.
+  claim every method {
+    if old @expiry is not none { identical(@expiry, old @expiry) }
+  }
   // A refusal changes nothing.
   claim every method {
     if fails { identical(self, old self) }
@@ -105,6 +132,8 @@ pub fn Day.apply(edit self, take event: Event) fails Refusal {
   claim if succeeds { rulebook.positions_follow(old self, old event, self) }
   claim if succeeds { rulebook.totals_follow(old self, old event, self) }
   claim if succeeds { rulebook.lots_follow(old self, old event, self) }
+  claim if succeeds { rulebook.holders_follow(old self, old event, self) }
+  claim if succeeds { rulebook.expiry_follows(old self, old event, self) }
   claim if succeeds {
     every id: Name { rulebook.notice_follows(old self, old event, self, id) }
   }
@@ -167,7 +196,7 @@ pub fn Day.is_repeat(self, event: Event) -> Bool {
   claim if result { not rulebook.allows(self, event) }
 
   if event is :open(positions) {
-    proof same_series(@books, positions)
+    proof same_keys(@books, positions)
   }
 
   match event {
@@ -188,24 +217,11 @@ pub fn Day.is_repeat(self, event: Event) -> Bool {
   }
 }
 
-// If every book's series is among the positions, equal sizes mean that there's no other.
-proof fn same_series(books: Map<Name, Book>, positions: Positions) {
-  claim if (every series, _ in books { positions.has(series) }) {
-    (books.size == positions.size) == every series, _ in positions { books.has(series) }
-  }
-
-  if (every series, _ in books { positions.has(series) }) {
-    pigeonhole(books.keys(), series => series, positions.keys())
-    if (every series, _ in positions { books.has(series) }) {
-      pigeonhole(positions.keys(), series => series, books.keys())
-    }
-  }
-}
-
 fn Day.is_cancelled(self, id: Name) -> Bool { @ending_of(id) is some(:cancelled(_)) }
 
 fn Day.open(edit self, take positions: Positions) {
   claim succeeds == rulebook.allows(old self, :open(old positions))
+  claim if succeeds { rulebook.follows(old self, :open(old positions), self) }
   claim if succeeds {
     every series: Name { @books.get(series)?.shorts == (old positions).get(series) }
   }
@@ -219,6 +235,7 @@ fn Day.open(edit self, take positions: Positions) {
 
 fn Day.record(edit self, take notice: Notice) {
   claim succeeds == rulebook.allows(old self, :record(old notice))
+  claim if succeeds { rulebook.follows(old self, :record(old notice), self) }
   claim if succeeds { @entries.get(old notice.id)?.notice == old notice }
 
   @check_before_cutoff()
@@ -227,17 +244,40 @@ fn Day.record(edit self, take notice: Notice) {
 
 // Adds a notice, whether a holder sent it or expiry made it.
 fn Day.enter(edit self, take notice: Notice) {
+  proved require @phase is :open | :past_cutoff
+  claim succeeds == rulebook.has_room(old self, old notice)
+  claim identical(@expiry, old @expiry)
+  claim if succeeds {
+    has_added(old self, [old notice.id], self) and @entries.get(old notice.id)?.notice == old notice
+  }
+
+  claim if succeeds {
+    every series: Name {
+      every holder: Name {
+        rulebook.exercised(self, series, holder)
+          == rulebook.exercised(old self, series, holder)
+            + if old notice.series == series and old notice.holder == holder {
+              old notice.contracts
+            } else {
+              0
+            }
+      }
+    }
+  }
+
   if @entries.has(notice.id) { fail Refusal.id_in_use }
   edit book = @books.get(notice.series) else fail Refusal.unknown_series
   book.check_room(notice.contracts)  // A notice that fits neither limit is refused for this one.
   if edit @holders is some(holders) { holders.exercise(notice) }
   book.record(notice.id, notice.contracts)
+  proof one_notice_changes(@entries, old @books, @books, notice.id)
   @waiting.push(notice.id)
   @entries[notice.id] = Entry { notice, lot: @seeds.size + 1 }
 }
 
 fn Day.cancel(edit self, id: Name, canceller: Canceller) {
   claim succeeds == rulebook.allows(old self, :cancel(id, canceller))
+  claim if succeeds { rulebook.follows(old self, :cancel(id, canceller), self) }
   claim if succeeds and canceller is :holder { @phase is :open }
 
   match canceller {
@@ -247,11 +287,13 @@ fn Day.cancel(edit self, id: Name, canceller: Canceller) {
 
   entry = @entries.get(id) else fail Refusal.unknown_notice
   @books[entry.notice.series].settle(id, :cancelled(canceller))
+  proof one_notice_changes(@entries, old @books, @books, id)
   if edit @holders is some(holders) { holders.release(entry.notice) }
 }
 
 fn Day.publish(edit self, take seed: Name) {
   claim succeeds == rulebook.allows(old self, :publish(old seed))
+  claim if succeeds { rulebook.follows(old self, :publish(old seed), self) }
 
   @check_can_publish()
   @seeds.push(seed)
@@ -260,6 +302,7 @@ fn Day.publish(edit self, take seed: Name) {
 
 fn Day.assign(edit self, id: Name, take shares: Shares) {
   claim succeeds == rulebook.allows(old self, :assign(id, old shares))
+  claim if succeeds { rulebook.follows(old self, :assign(id, old shares), self) }
 
   // A notice is assigned only under a seed that has been published.
   claim if succeeds {
@@ -270,10 +313,12 @@ fn Day.assign(edit self, id: Name, take shares: Shares) {
   entry = @entries.get(id) else fail Refusal.unknown_notice
   if entry.lot != @seeds.size { fail Refusal.not_in_lot }
   @books[entry.notice.series].settle(id, :assigned(shares))
+  proof one_notice_changes(@entries, old @books, @books, id)
 }
 
 fn Day.end_lot(edit self) {
   claim succeeds == rulebook.allows(old self, :end_lot)
+  claim if succeeds { rulebook.follows(old self, :end_lot, self) }
 
   ids = @undrawn else fail Refusal.no_lot
   if ids.any(id => @is_pending(id)) { fail Refusal.notices_pending }
@@ -281,12 +326,16 @@ fn Day.end_lot(edit self) {
 }
 
 fn Day.cut_off(edit self) {
+  claim succeeds == rulebook.allows(old self, :cut_off)
+  claim if succeeds { rulebook.follows(old self, :cut_off, self) }
+
   @check_before_cutoff()
   @phase = :past_cutoff
 }
 
 fn Day.close(edit self) {
   claim succeeds == rulebook.allows(old self, :close)
+  claim if succeeds { rulebook.follows(old self, :close, self) }
   claim if succeeds { @phase is :closed }
 
   @check_under_way()
@@ -300,6 +349,9 @@ fn Day.close(edit self) {
 }
 
 fn Day.load_longs(edit self, longs: Longs) {
+  claim succeeds == rulebook.allows(old self, :load_longs(longs))
+  claim if succeeds { rulebook.follows(old self, :load_longs(longs), self) }
+
   @check_before_cutoff()
   if @holders is not none { fail Refusal.other_longs }
   @check_in_positions(longs.keys())
@@ -309,22 +361,86 @@ fn Day.load_longs(edit self, longs: Longs) {
     }
   }
 
-  var holders = Holders.new(longs)
-  for id, entry in @entries {
-    if @is_cancelled(id) { continue }
-    holders.exercise(entry.notice) catch _ { fail Refusal.already_over_long(entry.notice.series) }
+  @holders = @count_exercised(longs)
+}
+
+// Counts the notices that came before the longs against them.
+fn Day.count_exercised(self, longs: Longs) -> Holders {
+  claim succeeds == every series: Name {
+    every holder: Name {
+      rulebook.exercised(self, series, holder)
+        <= (rulebook.listed_long(longs, series, holder) else 0)
+    }
   }
 
-  @holders = holders
+  claim if succeeds { has_counted(result, longs, self, []) }
+
+  var holders = Holders.new(longs)
+  for id, entry in @entries {
+    invariant has_counted(holders, longs, self, _rest.entry_list())
+
+    spec rest = _rest.entry_list()
+    prove @is_cancelled(id) == rulebook.is_cancelled(@books, entry.notice.series, id)
+    if @is_cancelled(id) { continue }
+    notice = entry.notice
+    prove rulebook.live_part(@books, id, notice, notice.series, notice.holder) == notice.contracts
+    prove notice.contracts <= rulebook.live_total(rest, @books, notice.series, notice.holder)
+    prove holders.exercised_by(notice.series, notice.holder) + notice.contracts
+      <= rulebook.exercised(self, notice.series, notice.holder)
+    prove holders.long_of(notice.series, notice.holder)
+      == (rulebook.listed_long(longs, notice.series, notice.holder) else 0)
+    holders.exercise(notice) catch _ { fail Refusal.already_over_long(notice.series) }
+  }
+
+  prove every series: Name {
+    every holder: Name {
+      rulebook.exercised(self, series, holder) == holders.exercised_by(series, holder)
+        and holders.exercised_by(series, holder) <= holders.long_of(series, holder)
+    }
+  }
+
+  holders
 }
 
 fn Day.decline(edit self, series: Name, holder: Name, contracts: Held) {
+  claim succeeds == rulebook.allows(old self, :decline(series, holder, contracts))
+  claim if succeeds {
+    rulebook.follows(old self, :decline(series, holder, contracts), self)
+  }
+
+  claim if succeeds {
+    rulebook.holders_follow(old self, :decline(series, holder, contracts), self)
+  }
+
   @check_before_cutoff()
   edit holders = @holders else fail Refusal.no_longs
   holders.decline(series, holder, contracts)
 }
 
 fn Day.expire(edit self, take quotes: Quotes) {
+  claim succeeds == rulebook.allows(old self, :expire(old quotes))
+  claim if succeeds { rulebook.follows(old self, :expire(old quotes), self) }
+  claim if succeeds {
+    @expiry is some(expiry) and has_added(old self, expiry.notices, self)
+  }
+
+  // Nobody is made to exercise at a loss, or to exercise what they declined.
+  claim every series: Name {
+    every holder: Name {
+      if rulebook.exercised(self, series, holder) > rulebook.exercised(old self, series, holder) {
+        (old quotes).get(series) is some(quote)
+          and (if quote.kind is :call {
+            quote.price > quote.strike
+          } else {
+            quote.price < quote.strike
+          })
+          and @holders is some(now)
+          and now.get(series, holder) is some(holding)
+          and rulebook.exercised(self, series, holder) + holding.declined <= holding.long
+      }
+    }
+  }
+
   holders = @holders else fail Refusal.no_longs
   @check_under_way()
   if @phase is :open { fail Refusal.before_cutoff }
@@ -332,10 +448,36 @@ fn Day.expire(edit self, take quotes: Quotes) {
   if @expiry is not none { fail Refusal.already_expired }
 
   all_due = holders.due(quotes)
+  prove every series: Name {
+    every holder: Name {
+      holders.due_to(quotes, series, holder) == rulebook.due_at_expiry(self, quotes, series, holder)
+    }
+  }
+
   var notices = List<Name>(), number = 0
-  for due in all_due {
+  for at, due in all_due {
+    invariant @phase is :past_cutoff and @expiry is none and has_added(old self, notices, self)
+    invariant every series: Name {
+      every holder: Name {
+        rulebook.exercised(self, series, holder)
+          == rulebook.exercised(old self, series, holder)
+            + all_due[..at].sum(item => item.contracts_of(series, holder))
+      }
+    }
+
+    invariant every id in notices {
+      @entries.get(id) is some(entry)
+        and entry.notice.contracts
+          == rulebook.due_at_expiry(old self, quotes, entry.notice.series, entry.notice.holder)
+    }
+
     id = @next_automatic_id(edit number)
+    proof due_fits(old self, self, quotes, all_due, at)
+    spec earlier = self
     @enter(Notice { id, series: due.series, holder: due.holder, contracts: due.contracts })
+
+    // This makes the proof much quicker.
+    proof one_more_added(old self, notices, earlier, id, self)
     notices.push(id)
   }
 
@@ -344,6 +486,8 @@ fn Day.expire(edit self, take quotes: Quotes) {
 
 // Moves `number` on to that of the next id which the day hasn't used.
 fn Day.next_automatic_id(self, edit number: Int) -> Name {
+  claim not @entries.has(result)
+
   loop {
     number += 1
     id: Name = "auto-{number}"

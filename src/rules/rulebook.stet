@@ -4,7 +4,8 @@ pub module
 
 import ./book { Book }
 import ./day { Day, Entry, Event, Phase }
-import ./terms { Longs, Name, Shares }
+import ./holders { Holders, same_terms }
+import ./terms { Longs, Name, Notice, Quotes, Shares }
 
 // Exactly when a command's event has to be accepted, unless it's a repeat.
 pub spec fn allows_new(day: Day, event: Event) -> Bool {
@@ -16,16 +17,7 @@ pub spec fn allows(day: Day, event: Event) -> Bool {
   match event {
     :open(positions) => day.phase is :not_open
       and every _, shorts in positions { shorts.values().sum() <= Int.max_value() }
-    :record(notice) => day.phase is :open
-      and not day.entries.has(notice.id)
-      and day.books.get(notice.series) is some(book)
-      and notice.contracts <= interest_left(book)
-      and if day.holders is some(holders) {
-        exercised(day, notice.series, notice.holder) + notice.contracts
-          <= (holders.get(notice.series, notice.holder)?.long else 0)
-      } else {
-        true
-      }
+    :record(notice) => day.phase is :open and has_room(day, notice)
     :cancel(id, :holder) => day.phase is :open and day.is_pending(id)
     :cancel(id, :desk) => day.is_pending(id)
     :publish(_) => day.undrawn is none and has_pending(day)
@@ -53,6 +45,7 @@ pub spec fn allows(day: Day, event: Event) -> Bool {
       and day.holders is some(holders)
       and holders.get(series, holder) is some(holding)
       and contracts <= holding.long
+      and contracts != holding.declined  // That would be a repeat, which is never saved.
     :expire(quotes) => day.phase is :past_cutoff
       and day.holders is not none
       and day.expiry is none
@@ -60,17 +53,60 @@ pub spec fn allows(day: Day, event: Event) -> Bool {
   }
 }
 
+// Whether a notice is new, and fits both its series and its holder.
+pub spec fn has_room(day: Day, notice: Notice) -> Bool {
+  not day.entries.has(notice.id)
+    and day.books.get(notice.series) is some(book)
+    and notice.contracts <= interest_left(book)
+    and if day.holders is some(holders) {
+      exercised(day, notice.series, notice.holder) + notice.contracts
+        <= (holders.get(notice.series, notice.holder)?.long else 0)
+    } else {
+      true
+    }
+}
+
 // The contracts of a holder's notices in a series that aren't cancelled.
 pub spec fn exercised(day: Day, series: Name, holder: Name) -> Int {
-  day.entries.entry_list().sum(entry => {
-    notice = entry.value.notice
-    is_live = day.ending_of(entry.key) is not some(:cancelled(_))
-    if notice.series == series and notice.holder == holder and is_live {
-      notice.contracts
-    } else {
-      0
-    }
-  })
+  live_total(day.entries.entry_list(), day.books, series, holder)
+}
+
+// The same, where none stands for all holders. It takes a day's parts, so that a proof can use it
+// halfway through a change.
+pub spec fn live_total(
+  entries: [MapEntry<Name, Entry>],
+  books: Map<Name, Book>,
+  series: Name,
+  holder: Name?,
+) -> Int {
+  claim result >= 0
+
+  entries.sum(entry => live_part(books, entry.key, entry.value.notice, series, holder))
+}
+
+pub spec fn live_part(
+  books: Map<Name, Book>,
+  id: Name,
+  notice: Notice,
+  series: Name,
+  holder: Name?,
+) -> Int {
+  is_wanted = notice.series == series and (holder is none or holder == notice.holder)
+  if is_wanted and not is_cancelled(books, series, id) { notice.contracts } else { 0 }
+}
+
+pub spec fn is_cancelled(books: Map<Name, Book>, series: Name, id: Name) -> Bool {
+  books.get(series) is some(book)
+    and book.settled.get(id) is some(notice)
+    and notice.ending is :cancelled(_)
+}
+
+// What expiry has to exercise for a holder.
+pub spec fn due_at_expiry(day: Day, quotes: Quotes, series: Name, holder: Name) -> Int {
+  holders = day.holders else return 0
+  holding = holders.get(series, holder) else return 0
+  if not is_in_the_money(quotes, series) { return 0 }
+  max(holding.long - exercised(day, series, holder) - holding.declined, 0)
 }
 
 pub spec fn listed_long(longs: Longs, series: Name, holder: Name) -> Int? {
@@ -108,16 +144,28 @@ pub spec fn is_done(day: Day, event: Event) -> Bool {
     :assign(_, _) | :end_lot => false
     :cut_off => day.phase is not :not_open | :open
     :close => day.phase is :closed
-    :load_longs(longs) => day.holders is some(holders) and every series: Name {
-      holders.by_series.has(series) == longs.has(series) and every holder: Name {
-        holders.get(series, holder)?.long == listed_long(longs, series, holder)
-      }
-    }
+    :load_longs(longs) => day.holders is some(holders) and has_longs(holders, longs)
     :decline(series, holder, contracts) => day.holders is some(holders)
       and holders.get(series, holder) is some(holding)
       and holding.declined == contracts
     :expire(quotes) => day.expiry is some(expiry)
       and every series: Name { expiry.quotes.get(series) == quotes.get(series) }
+  }
+}
+
+pub spec fn has_longs(holders: Holders, longs: Longs) -> Bool {
+  every series: Name {
+    holders.by_series.has(series) == longs.has(series) and every holder: Name {
+      holders.get(series, holder)?.long == listed_long(longs, series, holder)
+    }
+  }
+}
+
+// Whether the series expires, and is in the money. A price's units are ten-thousandths.
+pub spec fn is_in_the_money(quotes: Quotes, series: Name) -> Bool {
+  quotes.get(series) is some(quote) and match quote.kind {
+    :call => quote.price.units >= quote.strike.units + 100
+    :put => quote.price.units <= quote.strike.units - 100
   }
 }
 
@@ -134,6 +182,16 @@ pub spec fn has_list(day: Day, account: Name?, lot: Int?) -> Bool {
 }
 
 // The rest say what an accepted event does to each part of the day, and that it does no more.
+
+pub spec fn follows(before: Day, event: Event, after: Day) -> Bool {
+  after.phase == phase_after(before, event)
+    and positions_follow(before, event, after)
+    and totals_follow(before, event, after)
+    and lots_follow(before, event, after)
+    and holders_follow(before, event, after)
+    and expiry_follows(before, event, after)
+    and every id: Name { notice_follows(before, event, after, id) }
+}
 
 pub spec fn phase_after(day: Day, event: Event) -> Phase {
   match event {
@@ -175,13 +233,17 @@ pub spec fn lots_follow(before: Day, event: Event, after: Day) -> Bool {
     :record(notice) => after.seeds == before.seeds
       and after.undrawn == before.undrawn
       and after.waiting == before.waiting + [notice.id]
+    :expire(_) => after.seeds == before.seeds
+      and after.undrawn == before.undrawn
+      and after.expiry is some(expiry)
+      and after.waiting == before.waiting + expiry.notices
     else => after.seeds == before.seeds
       and after.undrawn == before.undrawn
       and after.waiting == before.waiting
   }
 }
 
-// Only the notice that an event names is recorded or ended.
+// Only the notice that an event names is recorded or ended, or those that expiry lists.
 pub spec fn notice_follows(before: Day, event: Event, after: Day, id: Name) -> Bool {
   match event {
     :record(notice) if notice.id == id => after.entries.get(id)?.notice == notice
@@ -191,7 +253,68 @@ pub spec fn notice_follows(before: Day, event: Event, after: Day, id: Name) -> B
       after.ending_of(id) is some(:cancelled(by_whom)) and by_whom == canceller
     :assign(named, shares) if named == id =>
       after.ending_of(id) is some(:assigned(kept)) and identical(kept, shares)
+    :expire(_) if after.expiry is some(expiry) and expiry.notices.has(id) =>
+      not before.entries.has(id) and after.is_pending(id)
     else => after.entries.get(id) == before.entries.get(id)
       and after.is_pending(id) == before.is_pending(id)
+  }
+}
+
+// Only loading the longs sets them, with nothing declined, and only an instruction changes one.
+pub spec fn holders_follow(before: Day, event: Event, after: Day) -> Bool {
+  match event {
+    :load_longs(longs) => after.holders is some(now)
+      and has_longs(now, longs)
+      and every series: Name {
+        every holder: Name { (now.get(series, holder)?.declined else 0) == 0 }
+      }
+    :decline(series, holder, contracts) => before.holders is some(was)
+      and after.holders is some(now)
+      and has_declined(was, now, series, holder, contracts)
+    else => keeps_terms(before.holders, after.holders)
+  }
+}
+
+pub spec fn keeps_terms(before: Holders?, after: Holders?) -> Bool {
+  if before is some(was) { after is some(now) and same_terms(was, now) } else { after is none }
+}
+
+// Expiry exercises what's due to each holder, all in one notice, and nothing else.
+pub spec fn expiry_follows(before: Day, event: Event, after: Day) -> Bool {
+  :expire(quotes) = event else return identical(after.expiry, before.expiry)
+  after.expiry is some(expiry)
+    and identical(expiry.quotes, quotes)
+    and (every series: Name {
+      every holder: Name {
+        exercised(after, series, holder)
+          == exercised(before, series, holder) + due_at_expiry(before, quotes, series, holder)
+      }
+    })
+    and every id in expiry.notices {
+      after.entries.get(id) is some(entry)
+        and entry.notice.contracts
+          == due_at_expiry(before, quotes, entry.notice.series, entry.notice.holder)
+    }
+}
+
+// One holder's instruction is replaced, and nothing else changes.
+pub spec fn has_declined(
+  before: Holders,
+  after: Holders,
+  series: Name,
+  holder: Name,
+  contracts: Int,
+) -> Bool {
+  every name: Name {
+    after.by_series.has(name) == before.by_series.has(name) and every other: Name {
+      (was, now) = (before.get(name, other), after.get(name, other))
+      now?.long == was?.long
+        and now?.exercised == was?.exercised
+        and if name == series and other == holder {
+          now?.declined == contracts
+        } else {
+          now?.declined == was?.declined
+        }
+    }
   }
 }

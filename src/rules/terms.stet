@@ -77,6 +77,7 @@ pub type Refusal =
   | exceeds_unexercised(unexercised: Int)
   | unknown_holder
   | exceeds_long(long: Int)
+  | already_declined
   | before_cutoff
   | already_expired
 

@@ -60,6 +60,8 @@ pub fn Change.apply(edit self, take event: Event) fails Refusal {
       and rulebook.positions_follow(old @day, old event, @day)
       and rulebook.totals_follow(old @day, old event, @day)
       and rulebook.lots_follow(old @day, old event, @day)
+      and rulebook.holders_follow(old @day, old event, @day)
+      and rulebook.expiry_follows(old @day, old event, @day)
       and every id: Name { rulebook.notice_follows(old @day, old event, @day, id) }
   }
 
