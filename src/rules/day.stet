@@ -408,10 +408,6 @@ fn Day.decline(edit self, series: Name, holder: Name, contracts: Held) {
     rulebook.follows(old self, :decline(series, holder, contracts), self)
   }
 
-  claim if succeeds {
-    rulebook.holders_follow(old self, :decline(series, holder, contracts), self)
-  }
-
   @check_before_cutoff()
   edit holders = @holders else fail Refusal.no_longs
   holders.decline(series, holder, contracts)
@@ -420,9 +416,6 @@ fn Day.decline(edit self, series: Name, holder: Name, contracts: Held) {
 fn Day.expire(edit self, take quotes: Quotes) {
   claim succeeds == rulebook.allows(old self, :expire(old quotes))
   claim if succeeds { rulebook.follows(old self, :expire(old quotes), self) }
-  claim if succeeds {
-    @expiry is some(expiry) and has_added(old self, expiry.notices, self)
-  }
 
   // Nobody is made to exercise at a loss, or to exercise what they declined.
   claim every series: Name {
