@@ -37,10 +37,12 @@ None.
 - `decline` is refused, in this order: after the cutoff; without longs; for a holder whom the longs don't list in that series, even to decline 0; and above their long position, however much of it they've exercised.
 - `expire` is refused, in this order: without longs; before the cutoff or after the close; for a series that isn't among the day's positions, which it names; and if the day has expired with other values. An expiry that makes no notice still counts.
 - Expiry goes by the notices as they stand when it runs. So a notice that was withdrawn or cancelled before then is exercised again, unless it's declined, and one that's cancelled afterwards isn't.
+- A series that the expiry file leaves out isn't exercised, and one that the longs leave out has nothing to exercise.
 - Automatic notices are recorded by series and then holder, in the order of their UTF-8 bytes, as `auto-1`, `auto-2` and so on. They skip any id that the day has used, even for a cancelled notice. They wait for the next lot, and the desk may cancel them.
 - Repeating the day's longs, a holder's current instruction or the day's expiry succeeds and changes nothing, even after the cutoff or the close. Rows may be in any order, and 50 equals 50.00. A holder who's listed with 0 isn't the same as one who's left out. A listed holder who has given no instruction declines 0.
 - One malformed row rejects a whole file, and so does a missing header, even in an empty file. A notices file may have a header and no rows.
 - A journal that's damaged, missing or short of a change that was reported is an error. Only a torn last write, which was never reported, is dropped.
+- An earlier release refuses a day that has longs, with exit code 3. It can still run one that has none.
 - A day isn't tied to anything outside its folder, so an older copy of the whole folder is a sound day.
 - The file `started` counts a day's changes, and it's an error for it to be missing or unreadable. So back up and restore a day's whole folder, while no command is running. To carry on from what's left of a journal instead, write `{"changes":1}` in that file. A day from an earlier release counts only its opening, until a command other than `verify` succeeds on it.
 - `verify` only reads. Every other command needs to write to the folder, since it may have to recover from a crash. The journal's files are private to the user who opened the day.

@@ -1,6 +1,6 @@
 # Exercise notice assignment ledger
 
-`ledger` is a clearing desk's command. It loads a day's open short interest, records exercise notices, and assigns them to short accounts by random lot. Each day is a folder that holds a journal, which every run replays.
+`ledger` is a clearing desk's command. It loads a day's open short interest, records exercise notices, and assigns them to short accounts by random lot. Given the holders' long positions, it also checks each notice against them, and exercises automatically at expiry. Each day is a folder that holds a journal, which every run replays.
 
 ## Running it
 Build it with `stet release -o out/ledger`, and put out/ on your PATH.
@@ -25,11 +25,11 @@ Build it with `stet release -o out/ledger`, and put out/ on your PATH.
     A,XYZ-C50,N1,1,18
     B,XYZ-C50,N1,1,12
 
-`status`, `notices`, `series` and `assignments [--account NAME] [--lot N]` show the day, `cancel ID` is the desk's own cancellation, and `--help` lists them all. `assignments` refuses an account that's in none of the day's positions, and a lot that isn't published or isn't drawn, so a header alone means that nothing has been assigned so far.
+`status`, `notices`, `series`, `holders` and `assignments [--account NAME] [--lot N]` show the day, `cancel ID` is the desk's own cancellation, and `--help` lists them all. `assignments` refuses an account that's in none of the day's positions, and a lot that isn't published or isn't drawn, so a header alone means that nothing has been assigned so far.
 
-After a crash, run the interrupted command again: one that was already saved changes nothing and prints the same, though `record-all` may give another reason for a refusal, and `publish` is refused once its lot is drawn, since a day can't use a seed twice. Commands that run at the same time take turns.
+After a crash, run the interrupted command again: one that was already saved changes nothing and prints the same, though `record-all` may give another reason for a refusal, `expire` shows its notices as they now stand, and `publish` is refused once its lot is drawn, since a day can't use a seed twice. Commands that run at the same time take turns.
 
-An input to `open` or `record-all` has to end with a line break, LF or CRLF. Otherwise it may be cut off, and is rejected whole. A file that's cut between two rows can't be noticed, so compare `series` or the receipts with what was sent.
+An input to `open`, `longs`, `record-all` or `expire` has to end with a line break, LF or CRLF. Otherwise it may be cut off, and is rejected whole. A file that's cut between two rows can't be noticed, so compare `series`, `holders` or the receipts with what was sent.
 
 | Exit code | Meaning |
 |-|-|
@@ -40,15 +40,53 @@ An input to `open` or `record-all` has to end with a line break, LF or CRLF. Oth
 
 **Restoring an older copy of a day's folder takes back all that came after it,** including notices and assignments that were reported. Nothing outside the folder records the day, so the ledger can't warn of it.
 
+## An expiry day
+    printf 'series,account,contracts\nXYZ-C50,A,60\nXYZ-C50,B,40\nXYZ-P45,A,20\n' > positions.csv
+    printf 'series,holder,contracts\nXYZ-C50,Ann,10\nXYZ-C50,Bob,60\nXYZ-P45,Bob,12\n' > longs.csv
+    ledger friday open positions.csv
+    ledger friday longs longs.csv
+    ledger friday record N1 XYZ-C50 Ann 6
+    ledger friday record N2 XYZ-C50 Ann 5    # refused: she has only 4 left
+    ledger friday decline XYZ-C50 Bob 5      # series, holder, contracts
+    ledger friday cutoff
+    printf 'series,type,strike,price\nXYZ-C50,call,50,50.01\nXYZ-P45,put,45,50.01\n' > prices.csv
+    ledger friday expire prices.csv          # before the seed is known
+    ledger friday holders
+    ledger friday publish 5c07e2             # once it's out. N1, auto-1 and auto-2 become lot 1
+    ledger friday draw 1
+    ledger friday close
+    ledger friday verify
+
+`expire` prints the notices that it made:
+
+    notice,series,holder,contracts,state
+    auto-1,XYZ-C50,Ann,4,waiting
+    auto-2,XYZ-C50,Bob,55,waiting
+
+And `holders` then prints:
+
+    series,holder,long,exercised,declined
+    XYZ-C50,Ann,10,10,0
+    XYZ-C50,Bob,60,55,5
+    XYZ-P45,Bob,12,0,0
+
+- **`longs`** loads the long positions, once and before the cutoff. From then on nobody can exercise more than they're long, which is 0 wherever they aren't listed. A day without longs doesn't check holders, and can't expire.
+- **`decline`** keeps that many of a holder's contracts from being exercised automatically. It comes before the cutoff and replaces their earlier instruction, so 0 clears it. It never blocks their own notices. Withdrawing a notice doesn't decline its contracts.
+- **`expire`** comes after the cutoff, with a row for each series that expires today. The type is `call` or `put`, and the price is the underlying's close. A strike or a price has one to nine digits, then optionally a point and one to four more. A call is in the money if the price is at least 0.01 above its strike, and a put if it's at least 0.01 below. In those series, each holder gets one notice for what they've neither exercised nor declined. It waits for the next lot like any other, and the desk may cancel it.
+
+**Check that both files are whole and right before you run them,** since a day takes only one set of longs and expires only once. A wrong automatic notice can be cancelled, but one that's missing can't be added. `close` doesn't ask whether the day should have expired, and is final too.
+
+An earlier release can't open a day once it has longs.
+
 ## Choosing a seed
 The desk supplies the seed, and a draw is fair only if nobody could choose it. Whoever can choose may try seeds on a copy of the day, and publish one that spares an account. `verify` would still pass. So name a public number beforehand that comes out after the cutoff, such as that evening's lottery result, and publish it as the seed.
 
-Once that number is out, anyone with the journal can work out the draw. Cancelling a notice then can shift the draw of the later notices in its series. The desk can do that even after the cutoff, and a holder can withdraw from a lot that's published before it.
+Once that number is out, anyone with the journal can work out the draw. Cancelling a notice then can shift the draw of the later notices in its series. The desk can do that even after the cutoff, and a holder can withdraw from a lot that's published before it. Run `expire` before the number is out too, or whoever writes its file could try out what each choice of rows and prices would draw.
 
 ## The lot
 Each unassigned short contract in a series is a ticket, and the tickets are lined up by account name, in the order of the names' UTF-8 bytes. Each notice that's still pending, in order of arrival, takes one ticket at random for each of its contracts, and the line closes up each time. Its generator is xoshiro256\*\*, seeded through SplitMix64 with the first 8 bytes (little-endian) of the SHA-256 of the seed, the lot's number and the notice's id, joined by line feeds. With n tickets left, the generator's next output x picks ticket ⌊xn / 2⁶⁴⌋, counting from 0, but is skipped if xn mod 2⁶⁴ is less than 2⁶⁴ mod n. test/redraw.py works out lots from this paragraph alone.
 
-A run takes longer as its journal grows. With 200,000 positions and 100,000 notices for 10 million contracts, each command took under 2 seconds. With 2 million positions and a million notices, the slowest took 30 seconds and 3.5 GB. A draw also takes time for each contract: 300 million among 100,000 accounts took 90 seconds.
+A run takes longer as its journal grows. With 200,000 positions and 100,000 notices for 10 million contracts, each command took under 2 seconds. With 2 million positions and a million notices, the slowest took 30 seconds and 3.5 GB. With 2 million long positions as well, `longs`, `expire` and `holders` each took under 8 seconds. A draw also takes time for each contract: 300 million among 100,000 accounts took 90 seconds.
 
 ## What's proved, and what's tested
 Each proof is about calls that finish. That none panics or runs forever is only tested.
@@ -59,11 +97,17 @@ Each proof is about calls that finish. That none panics or runs forever is only 
 - A series' assigned contracts add up to those of its notices that have ended and weren't cancelled, which at the close is all that weren't cancelled.
 - A notice is assigned only in a lot whose seed is published, and a published seed never changes.
 - Neither the cutoff nor the close can be undone.
+- Once longs are loaded, a holder's notices in a series that aren't cancelled add up to no more than they're long, and to just the total that the day keeps for `holders`.
+- A day expires at most once.
 
 **Proved of each event** that a command hands to the day, where "accepted" leaves repeats aside. src/rules/rulebook.stet has the exact rules.
-- Before the cutoff, a notice with a new id in a known series is accepted exactly when it fits in the short interest that's neither assigned nor pending.
+- Before the cutoff, a notice with a new id in a known series is accepted exactly when it fits in the short interest that's neither assigned nor pending and, once longs are loaded, in what its holder is long and hasn't exercised.
 - A withdrawal is accepted exactly when the notice is pending and the cutoff hasn't come, and the desk's cancellation whenever it's pending. With no lot left to draw, `publish` is accepted exactly when a notice is pending and no earlier lot has its seed, and an open day's `close` exactly when no notice is pending.
-- An accepted event records or ends only the notice that it names, and one that's refused changes nothing.
+- Longs are accepted exactly when the day is open, before its cutoff and without longs, and has each of their series, none of which is long more than it opened short, and nobody has exercised more than they'd be long. They're kept as given, and never change.
+- An instruction to decline is accepted exactly when it's before the cutoff, the longs list that holder in that series, and it's no more than they're long. It replaces their instruction there, and nothing else changes one.
+- An expiry is accepted exactly when the day has longs and each series that it names, is past its cutoff, and has neither closed nor expired. So it's never refused for lack of short interest.
+- Expiry exercises exactly the in-the-money contracts that are neither exercised nor declined. Each holder's are in one notice for each series, which has an unused id and waits for the next lot.
+- Any other accepted event records or ends only the notice that it names, and one that's refused changes nothing.
 - An event is taken for a repeat exactly when the day already shows it, which for a notice means the same id, series, holder and size, and not cancelled. A repeat succeeds and changes nothing. Any other event that succeeds is added to the change that's to be saved.
 
 **Proved of the lot:**
@@ -80,5 +124,6 @@ Each proof is about calls that finish. That none panics or runs forever is only 
 - That a draw is fair, follows "The lot" to the last ticket, and comes out the same from the same seed and journal. The proofs leave out how the generator is seeded and used, and the order of the accounts. (The compiler does keep the rules from files, clocks and outside randomness.)
 - That a change is saved and replayed as it was made, and that earlier releases' journals still open, even with one seed on several lots.
 - That kills, power failures and failing disks lose nothing that was reported and leave no command half done, that a journal that's damaged, cut short or missing is an error, and that simultaneous commands hold the lock and take turns.
+- The names and the order of automatic notices, and that a crash leaves all of them or none.
 - That an input that's cut off inside a row changes nothing.
-- Reading the arguments and CSV files, turning each command into its events or its list, recognizing a repeated `draw`, which rows a list has and how they're printed, the reason that's given for a refusal, and the other exit codes.
+- Reading the arguments and CSV files, including strikes and prices, turning each command into its events or its list, recognizing a repeated `draw`, which rows a list has and how they're printed, the reason that's given for a refusal, and the other exit codes.
