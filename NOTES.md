@@ -1,7 +1,7 @@
 # Notes
 
 ## Open questions
-None.
+- **May a notice be amended once its lot's seed is published?** Today it may, until the draw or the cutoff, since the ticket refuses only one that's assigned or cancelled. Its holder could then work out the draw for each size, and pick one. They can already do as much by sending many small notices and withdrawing some, and a seed that's published after the cutoff stops both. The other choice is to refuse it, or just an increase, while the notice's lot waits for its draw.
 
 ## Rules that must always hold
 1. No account is assigned more contracts in a series than it was short at the start of the day.
@@ -17,18 +17,24 @@ None.
 11. Once longs are loaded, no holder has exercised more of a series than they're long. A holder's exercised contracts are those of their notices that aren't cancelled.
 12. Expiry exercises exactly the in-the-money contracts that are neither exercised nor declined.
 13. A day expires at most once, and a crash leaves all of its automatic notices or none.
+14. An amended notice that's assigned is assigned at its latest size.
+15. Amending a notice changes no other notice.
+16. A crash during `amend` leaves the notice with its old size or its new one.
 
 ## Other rules
 - The desk supplies each seed, and the ledger doesn't ask where it came from.
-- The cutoff is when the desk runs `cutoff`. It stops new notices, withdrawals, longs and instructions to decline. Only `expire` makes notices after it. The desk may still cancel a notice that isn't assigned.
-- Until the cutoff, a notice may be withdrawn even after its lot's seed is published, but not once it's assigned.
+- The cutoff is when the desk runs `cutoff`. It stops new notices, amendments, withdrawals, longs and instructions to decline. Only `expire` makes notices after it. The desk may still cancel a notice that isn't assigned.
+- Until the cutoff, a notice may be amended or withdrawn even after its lot's seed is published, but not once it's assigned.
 - A lot takes every waiting notice, in all series. A notice that's recorded after a seed is published waits for the next lot.
 - `publish` is refused if no notice is waiting, or if the last lot isn't drawn. Those reasons come before a used seed, whose refusal names the first lot that has it. A lot has to be drawn even if all its notices were cancelled.
 - A day from an earlier release may have one seed on several lots. It still opens, draws, closes and verifies, with the same assignments.
 - `assignments` judges the account before the lot. An account is known if any series lists it, even with a position of 0. Without `--lot`, the list has the lots that are drawn so far, even while another waits for its draw.
 - `close` doesn't need a `cutoff` first. It's refused while any notice is pending, and never cancels or assigns one itself.
 - A cancelled notice frees its short interest, and its holder's long position, at once. Its id can't be used again that day, even for the same notice. A refused notice isn't journaled, and its id stays free.
-- Recording a notice whose id and details match a live one is a repeat, even within one file or after the cutoff. It succeeds, and exercises nothing more.
+- Recording a notice whose id and details match a live one is a repeat, even within one file or after the cutoff. It succeeds, and exercises nothing more. Only an amended notice's latest size matches.
+- An amended notice keeps its id, series, holder, lot and place in the order of arrival. Contracts that it gives up are free at once, both in its series and for its holder.
+- `amend` is refused, in this order: after the cutoff; for a notice that's unknown, assigned or cancelled; for an increase that's more than the series' remaining short interest; and, once longs are loaded, for one that's more than the holder has unexercised. Rules 1 and 11 call for the last two.
+- Amending a notice that isn't cancelled to the size that it has succeeds and changes nothing, even once it's assigned, and after the cutoff or the close.
 - Names are compared exactly, even those that look alike, so `N1` with a zero-width space is another notice. They can't be empty, begin or end with a space, or have control characters. They're printed as given, with no guard against a spreadsheet reading one as a formula.
 - A positions file needs at least one row, and can't list an account twice in a series. A position may be 0. A series' total has to fit in a signed 64-bit integer.
 - A longs file or an expiry file needs at least one row too, and can't list a holder twice in a series, or an expiring series twice. A long position may be 0.
@@ -42,7 +48,7 @@ None.
 - Repeating the day's longs, a holder's current instruction or the day's expiry succeeds and changes nothing, even after the cutoff or the close. Rows may be in any order, and 50 equals 50.00. A holder who's listed with 0 isn't the same as one who's left out. A listed holder who has given no instruction declines 0.
 - One malformed row rejects a whole file, and so does a missing header, even in an empty file. A notices file may have a header and no rows.
 - A journal that's damaged, missing or short of a change that was reported is an error. Only a torn last write, which was never reported, is dropped.
-- An earlier release refuses a day that has longs, with exit code 3. It can still run one that has none.
+- An earlier release refuses a day that has an amendment, with exit code 3, and one from before `longs` refuses a day that has longs. Each can still run any other day.
 - A day isn't tied to anything outside its folder, so an older copy of the whole folder is a sound day.
 - The file `started` counts a day's changes, and it's an error for it to be missing or unreadable. So back up and restore a day's whole folder, while no command is running. To carry on from what's left of a journal instead, write `{"changes":1}` in that file. A day from an earlier release counts only its opening, until a command other than `verify` succeeds on it.
 - `verify` only reads. Every other command needs to write to the folder, since it may have to recover from a crash. The journal's files are private to the user who opened the day.
