@@ -21,12 +21,13 @@ type Command =
   | longs(positions: cli.FileOrDash)  // load a CSV of series,holder,contracts, to check notices by
   | record(id: Name, series: Name, holder: Name, contracts: Contracts)  // record a notice
   | record_all(notices: cli.FileOrDash)  // record a CSV of notice,series,holder,contracts
+  | amend(id: Name, contracts: Contracts)  // give a pending notice a new size, before the cutoff
   | decline(series: Name, holder: Name, contracts: Held)  // keep that many from expiry's exercise
   | withdraw(id: Name)  // cancel a notice at its holder's request, before the cutoff
   | cancel(id: Name)  // cancel a notice on the desk's own authority
   | publish(seed: Name)  // take the waiting notices into a lot, and fix its seed
   | draw(lot: Int)  // assign a published lot, and print each account's list
-  | cutoff  // stop taking notices and withdrawals
+  | cutoff  // stop taking notices, amendments and withdrawals
   | expire(prices: cli.FileOrDash)  // exercise automatically, by a CSV of series,type,strike,price
   | close  // end the day, once every notice is assigned or cancelled
   | verify  // draw every lot again from its seed, and compare it with the journal
@@ -56,6 +57,7 @@ fn run(folder: Path, command: Command) -> Outcome {
       submit(folder, :record(Notice { id, series, holder, contracts }), "recorded {id}")
     :record_all(file) =>
       return record_all(folder, inputs.parse_notices(inputs.read_text(file.path())))
+    :amend(id, contracts) => submit(folder, :amend(id, contracts), "amended {id} to {contracts}")
     :decline(series, holder, contracts) => {
       confirmation = "{holder} declines {contracts} in {series}"
       submit(folder, :decline(series, holder, contracts), confirmation)

@@ -655,6 +655,130 @@ test "a day expires once, even if that made no notice" with scenarios {
   })
 }
 
+test "an amended notice counts at its new size, as a repeat and in the draw" with scenarios {
+  with_files(() => {
+    shorts = "series,account,contracts\nXYZ-C50,A,60\nXYZ-C50,B,40\nXYZ-P45,A,20\n"
+    write_file("positions.csv", shorts)
+    expect run_command("day open positions.csv").stdout == "opened the day with 2 series\n"
+    header = "notice,series,holder,contracts\n"
+    expect run_command(
+      "day record-all -",
+      input: "{header}N1,XYZ-C50,Ann,30\nN2,XYZ-C50,Bob,50\nN3,XYZ-P45,Bob,4\n",
+    )
+      == CommandResult {
+        stdout: "notice,result,reason\nN1,recorded,\nN2,recorded,\nN3,recorded,\n",
+      }
+
+    expect output_of("amend N1 25") == "amended N1 to 25\n"
+    expect output_of("amend N3 9") == "amended N3 to 9\n"
+
+    ran = run_command(
+      "day record-all -",
+      input: "{header}N1,XYZ-C50,Ann,25\nN1,XYZ-C50,Ann,30\nN4,XYZ-C50,Cy,22\n",
+    )
+    expect ran.exit_code == 1
+    expect ran.stdout == """
+      notice,result,reason
+      N1,recorded,
+      N1,refused,an earlier notice has that id
+      N4,recorded,
+
+      """
+    expect output_of("publish 8f3a61") == "published lot 1 with seed 8f3a61\n"
+    expect output_of("draw 1") == """
+      account,series,notice,lot,contracts
+      A,XYZ-C50,N1,1,15
+      A,XYZ-C50,N2,1,28
+      A,XYZ-C50,N4,1,14
+      A,XYZ-P45,N3,1,9
+      B,XYZ-C50,N1,1,10
+      B,XYZ-C50,N2,1,22
+      B,XYZ-C50,N4,1,8
+
+      """
+    expect_refusal("amend N1 20", "the notice has been assigned")
+  })
+}
+
+test "an increase has to fit the short interest that's neither assigned nor pending"
+    with scenarios {
+  with_day(
+    ["record N1 CALL H 20", "publish s", "draw 1", "record N2 CALL H 30", "record N3 CALL H 40"],
+    () => {
+      too_many = "the increase exceeds the series' remaining short interest of"
+      saved = day_files()
+      for size in [41, Int.max_value()] { expect_refusal("amend N2 {size}", "{too_many} 10") }
+      expect day_files() == saved
+
+      _ = output_of("amend N2 40")
+      expect_refusal("amend N3 41", "{too_many} 0")
+      for command in ["amend N2 1", "amend N3 79"] { _ = output_of(command) }
+      expect output_of("series").contains("CALL,100,20,80,0\n")
+    },
+  )
+}
+
+test "an increase has to fit the holder's long position, and expiry exercises the rest"
+    with scenarios {
+  with_day(
+    ["record N1 CALL Ann 50", "amend N1 6", "longs longs.csv", "record N2 CALL Ann 3"],
+    () => {
+      saved = day_files()
+      expect_refusal(
+        "amend N1 8",
+        "the increase exceeds the holder's unexercised long position of 1",
+      )
+      expect_refusal(
+        "amend N1 98",
+        "the increase exceeds the series' remaining short interest of 91",
+      )
+      expect day_files() == saved
+
+      // An instruction to decline doesn't block it.
+      for command in ["decline CALL Ann 2", "amend N1 7"] { _ = output_of(command) }
+      expect output_of("holders").contains("CALL,Ann,10,10,2\n")
+      for command in ["amend N1 1", "amend N2 4", "cutoff"] { _ = output_of(command) }
+      expect output_of("expire prices.csv").starts_with("{no_notices}auto-1,CALL,Ann,3,waiting\n")
+    },
+  )
+}
+
+test "only a pending notice can be amended, and to no less than 1" with scenarios {
+  with_day(
+    ["record N1 PUT H 1", "record N2 PUT H 2", "amend N2 3", "{each("withdraw", "cancel")} N2"],
+    () => {
+      saved = day_files()
+      for size in ["0", "-1", "1.5", ""] {
+        expect run_command("day amend N1 {size}").exit_code == 2
+      }
+
+      expect_refusal("amend n1 1", "there's no notice with that id")
+      for size in [2, 3, 9] {
+        expect_refusal("amend N2 {size}", "the notice has been cancelled")
+      }
+
+      expect day_files() == saved
+      expect output_of("series").ends_with("PUT,5,0,1,4\n")
+    },
+  )
+}
+
+test "once it's too late to amend a notice, its latest size can still be repeated" with scenarios {
+  with_day(["record N1 CALL H 30", "amend N1 20", "amend N1 25", "publish s"], () => {
+    (later, reason) = each(
+      ("draw 1", "the notice has been assigned"),
+      ("cutoff", "the cutoff has passed"),
+      ("draw 1;cutoff", "the cutoff has passed"),
+      ("draw 1;close", "the day is closed"),
+    )
+    for command in later.split(';') { _ = output_of(command) }
+    saved = day_files()
+    expect output_of("amend N1 25") == "amended N1 to 25\n"
+    for size in [20, 30] { expect_refusal("amend N1 {size}", reason) }
+    expect day_files() == saved
+  })
+}
+
 // Another program, which ignores the seed and gives all of N1 to one account.
 fn rig_the_lot(_name: Str) -> u8 {
   _ = journal.update("day", (edit change) => {
@@ -751,6 +875,20 @@ test "a day that already has one seed on several lots goes on as it would have" 
       C,CALL,N4,4,3
 
       """
+  })
+}
+
+test "a notice that an earlier release took into a lot can be amended until its draw"
+    with scenarios {
+  with_files(() => {
+    for (name, contents) in reused_seed_day { write_file("day/{name}", contents) }
+    expect output_of("amend N4 50") == "amended N4 to 50\n"
+    expect output_of("notices").ends_with("N4,CALL,Di,50,pending in lot 4\n")
+
+    // That's all that the earlier lots left.
+    expect output_of("draw 4")
+      == "account,series,notice,lot,contracts\nA,CALL,N4,4,32\nB,CALL,N4,4,15\nC,CALL,N4,4,3\n"
+    expect output_of("verify").ends_with("lot 4 matches its seed\n")
   })
 }
 

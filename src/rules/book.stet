@@ -83,6 +83,19 @@ pub fn Book.check_room(self, contracts: Contracts) fails Refusal {
   if contracts > @remaining { fail Refusal.exceeds_remaining(@remaining) }
 }
 
+// Sets aside more short interest for a pending notice, or less.
+pub fn Book.amend(edit self, id: Name, contracts: Contracts) fails Refusal {
+  @check_can_amend(id, contracts)
+  @remaining -= contracts - @pending[id]
+  @pending[id] = contracts
+}
+
+pub fn Book.check_can_amend(self, id: Name, contracts: Contracts) fails Refusal {
+  had = @pending.get(id) else fail @why_not_pending(id)
+  if contracts == had { fail Refusal.same_size }
+  if contracts - had > @remaining { fail Refusal.increase_exceeds_remaining(@remaining) }
+}
+
 // Ends a pending notice. The lot only proposes its shares, which are checked here.
 pub fn Book.settle(edit self, id: Name, take ending: Ending) fails Refusal {
   claim succeeds

@@ -7,7 +7,9 @@ import ./book { Book, continues }
 import ./holders { Due, Holders }
 import ./proofs/keys { same_keys }
 import ./rulebook
-import ./terms { Canceller, Ending, Held, Longs, Name, Notice, Positions, Quotes, Refusal, Shares }
+import ./terms {
+  Canceller, Contracts, Ending, Held, Longs, Name, Notice, Positions, Quotes, Refusal, Shares,
+}
 
 pub type Event =
   | open(Positions)
@@ -20,7 +22,8 @@ pub type Event =
   | close
   | load_longs(Longs)
   | decline(series: Name, holder: Name, contracts: Held)
-  | expire(Quotes)  // records the automatic notices too
+  | expire(Quotes)                         // records the automatic notices too
+  | amend(id: Name, contracts: Contracts)  // the new size, and not the difference
 
 pub type Phase = not_open | open | past_cutoff | closed
 
@@ -95,10 +98,15 @@ pub type Day {
     @phase is not :not_open
       and every series, book in @books { holders.unexercised_in(series) <= book.remaining }
   }
-  // No notice is forgotten, no ending or position is changed, and a closed day stays closed.
+  // No notice is forgotten. Only its size can change, while it's pending and before the cutoff.
   claim every method {
-    every id, entry in old @entries { @entries.get(id) == entry }
+    every id, was in old @entries {
+      @entries.get(id) is some(now)
+        and rulebook.same_but_for_size(was, now)
+        and (now == was or (old @phase is :open and (old self).is_pending(id) and @is_pending(id)))
+    }
   }
+  // No ending or position is changed, and a closed day stays closed.
   claim every method {
     every series, before in old @books {
       @books.get(series) is some(after) and continues(before, after)
@@ -150,6 +158,7 @@ pub fn Day.apply(edit self, take event: Event) fails Refusal {
     :load_longs(longs) => @load_longs(longs)
     :decline(series, holder, contracts) => @decline(series, holder, contracts)
     :expire(quotes) => @expire(quotes)
+    :amend(id, contracts) => @amend(id, contracts)
   }
 }
 
@@ -214,6 +223,8 @@ pub fn Day.is_repeat(self, event: Event) -> Bool {
     :decline(series, holder, contracts) =>
       @holders is some(holders) and holders.get(series, holder)?.declined == contracts
     :expire(quotes) => @expiry is some(expiry) and expiry.quotes == quotes
+    :amend(id, contracts) =>
+      @entries.get(id)?.notice.contracts == contracts and not @is_cancelled(id)
   }
 }
 
@@ -273,6 +284,16 @@ fn Day.enter(edit self, take notice: Notice) {
   proof one_notice_changes(@entries, old @books, @books, notice.id)
   @waiting.push(notice.id)
   @entries[notice.id] = Entry { notice, lot: @seeds.size + 1 }
+}
+
+fn Day.amend(edit self, id: Name, contracts: Contracts) {
+  @check_before_cutoff()
+  edit entry = @entries.get(id) else fail Refusal.unknown_notice
+  edit book = @books[entry.notice.series]
+  book.check_can_amend(id, contracts)  // This comes first, so that a refusal changes nothing.
+  if edit @holders is some(holders) { holders.amend(entry.notice, contracts) }
+  book.amend(id, contracts)
+  entry.notice.contracts = contracts
 }
 
 fn Day.cancel(edit self, id: Name, canceller: Canceller) {

@@ -152,6 +152,17 @@ pub fn Holders.release(edit self, notice: Notice) {
   @by_series[notice.series][notice.holder].exercised -= notice.contracts
 }
 
+// Counts a notice that's already counted at a new size instead.
+pub fn Holders.amend(edit self, notice: Notice, contracts: Contracts) fails Refusal {
+  proved require notice.contracts <= @exercised_by(notice.series, notice.holder)
+
+  edit holding = @by_series[notice.series][notice.holder]
+  increase = contracts - notice.contracts
+  unexercised = holding.long - holding.exercised
+  if increase > unexercised { fail Refusal.increase_exceeds_unexercised(unexercised) }
+  holding.exercised += increase
+}
+
 // Replaces the holder's earlier instruction.
 pub fn Holders.decline(edit self, series: Name, holder: Name, contracts: Held) fails Refusal {
   claim succeeds

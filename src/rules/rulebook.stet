@@ -50,17 +50,31 @@ pub spec fn allows(day: Day, event: Event) -> Bool {
       and day.holders is not none
       and day.expiry is none
       and every series, _ in quotes { day.books.has(series) }
+    :amend(id, contracts) => day.phase is :open
+      and day.is_pending(id)
+      and day.entries.get(id) is some(entry)
+      and contracts != entry.notice.contracts  // That would be a repeat too.
+      and can_exercise(
+        day,
+        entry.notice.series,
+        entry.notice.holder,
+        contracts - entry.notice.contracts,
+      )
   }
 }
 
 // Whether a notice is new, and fits both its series and its holder.
 pub spec fn has_room(day: Day, notice: Notice) -> Bool {
   not day.entries.has(notice.id)
-    and day.books.get(notice.series) is some(book)
-    and notice.contracts <= interest_left(book)
+    and can_exercise(day, notice.series, notice.holder, notice.contracts)
+}
+
+// Whether this many more contracts fit both the series and the holder.
+spec fn can_exercise(day: Day, series: Name, holder: Name, more: Int) -> Bool {
+  day.books.get(series) is some(book)
+    and more <= interest_left(book)
     and if day.holders is some(holders) {
-      exercised(day, notice.series, notice.holder) + notice.contracts
-        <= (holders.get(notice.series, notice.holder)?.long else 0)
+      exercised(day, series, holder) + more <= (holders.get(series, holder)?.long else 0)
     } else {
       true
     }
@@ -150,6 +164,9 @@ pub spec fn is_done(day: Day, event: Event) -> Bool {
       and holding.declined == contracts
     :expire(quotes) => day.expiry is some(expiry)
       and every series: Name { expiry.quotes.get(series) == quotes.get(series) }
+    :amend(id, contracts) => day.entries.get(id) is some(entry)
+      and entry.notice.contracts == contracts
+      and (day.is_pending(id) or day.ending_of(id) is some(:assigned(_)))
   }
 }
 
@@ -243,11 +260,16 @@ pub spec fn lots_follow(before: Day, event: Event, after: Day) -> Bool {
   }
 }
 
-// Only the notice that an event names is recorded or ended, or those that expiry lists.
+// Only the notice that an event names is recorded, amended or ended, or those that expiry lists.
 pub spec fn notice_follows(before: Day, event: Event, after: Day, id: Name) -> Bool {
   match event {
     :record(notice) if notice.id == id => after.entries.get(id)?.notice == notice
       and after.entries.get(id)?.lot == before.seeds.size + 1
+      and after.is_pending(id)
+    :amend(named, contracts) if named == id => before.entries.get(id) is some(was)
+      and after.entries.get(id) is some(now)
+      and same_but_for_size(was, now)
+      and now.notice.contracts == contracts
       and after.is_pending(id)
     :cancel(named, canceller) if named == id =>
       after.ending_of(id) is some(:cancelled(by_whom)) and by_whom == canceller
@@ -258,6 +280,10 @@ pub spec fn notice_follows(before: Day, event: Event, after: Day, id: Name) -> B
     else => after.entries.get(id) == before.entries.get(id)
       and after.is_pending(id) == before.is_pending(id)
   }
+}
+
+pub spec fn same_but_for_size(was: Entry, now: Entry) -> Bool {
+  now.lot == was.lot and Notice { ..now.notice, contracts: was.notice.contracts } == was.notice
 }
 
 // Only loading the longs sets them, with nothing declined, and only an instruction changes one.

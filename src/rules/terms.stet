@@ -80,6 +80,9 @@ pub type Refusal =
   | already_declined
   | before_cutoff
   | already_expired
+  | same_size
+  | increase_exceeds_remaining(remaining: Int)
+  | increase_exceeds_unexercised(unexercised: Int)
 
 expect is_name("XYZ   270115C00050000") and is_name("Zoë")
 expect not is_name(each("", " A1", "A1 ", "A1\u{a0}", "A\n1", "A\u{1b}[0m"))
