@@ -942,6 +942,7 @@ table Write  | command: Str             | earlier: Str {
   longs      | "longs longs.csv"        | "record N1 CALL H 20"
   record     | "record N2 CALL H 9"     | "record N1 CALL H 20"
   record_all | "record-all notices.csv" | "record N1 CALL H 20"
+  amend      | "amend N1 25"            | "longs longs.csv;record N1 CALL H 20"
   decline    | "decline CALL H 5"       | "longs longs.csv"
   withdraw   | "withdraw N1"            | "record N1 CALL H 20;publish s"
   cancel     | "cancel N1"              | "record N1 CALL H 20;cutoff"
@@ -1150,6 +1151,21 @@ test "longs and instructions take their turn with other commands" with scenarios
   })
 }
 
+test "an amendment takes its turn with other commands" with scenarios {
+  set_time_limit(120s)
+  (earlier, second) = each(
+    ("record N2 CALL H 40", "amend N2 70"),  // The two increases can't both fit.
+    ("record N2 CALL H 40", "amend N1 5"),
+    ("longs longs.csv", "record N2 CALL H 30"),
+    ("publish s", "draw 1"),
+    ("publish s", "withdraw N1"),
+    ("publish s", "cutoff"),
+  )
+  with_day(["record N1 CALL H 20", earlier], () => {
+    check_concurrent("day amend N1 50", "day {second}", reads: all_reads)
+  })
+}
+
 test "expiry takes its turn with other commands" with scenarios {
   set_time_limit(120s)
   second = each("expire prices.csv", "expire other.csv", "cancel N1", "publish s")
@@ -1181,6 +1197,8 @@ type Stage = waiting | in_lot | assigned | withdrawn | cancelled
 
 type Step =
   | record(Id, Series, Holder, Amount)
+  | amend(Id, Amount)
+  | amend_latest(Amount)  // An id that's drawn is often unknown.
   | withdraw(Id)
   | cancel(Id)
   | publish(Seed)
@@ -1261,6 +1279,8 @@ fn Model.step(edit self, step: Step) -> Bool {
 
       @notices[id_text(id)] = ModelNotice { series, holder, contracts, lot: @seeds.size + 1 }
     }
+    :amend(id, contracts) => return @amend(id_text(id), contracts)
+    :amend_latest(contracts) => return @amend(@latest_id(), contracts)
     :withdraw(id) | :cancel(id) => {
       edit notice = @notices.get(id_text(id)) else return false
       if notice.is_cancelled() { return true }
@@ -1324,6 +1344,29 @@ fn Model.step(edit self, step: Step) -> Bool {
   true
 }
 
+fn Model.amend(edit self, id: Str, contracts: Int) -> Bool {
+  had = @notices.get(id) else return false
+  if had.is_cancelled() { return false }
+  if had.contracts == contracts { return true }
+  if @is_past_cutoff or had.stage is :assigned { return false }
+
+  var after = copy self
+  after.notices[id].contracts = contracts
+  if after.total(had.series, other => not other.is_cancelled()) > short_interest(had.series) {
+    return false
+  }
+
+  if @longs is some(file)
+      and after.exercised(had.series, had.holder) > (file.long(had.series, had.holder) else 0) {
+    return false
+  }
+
+  @notices = after.notices
+  true
+}
+
+fn Model.latest_id(self) -> Text { @notices.keys().last() else "unknown" }
+
 fn Model.exercise_the_rest(edit self, file: LongsFile, series: Series) {
   for holder in Holder.all {
     long = file.long(series, holder) else 0
@@ -1376,6 +1419,8 @@ fn play(edit model: Model, step: Step) {
   command = match step {
     :record(id, series, holder, contracts) =>
       "record {id_text(id)} {series.name} {holder.name} {contracts}"
+    :amend(id, contracts) => "amend {id_text(id)} {contracts}"
+    :amend_latest(contracts) => "amend {model.latest_id()} {contracts}"
     :withdraw(id) => "withdraw {id_text(id)}"
     :cancel(id) => "cancel {id_text(id)}"
     :publish(seed) => "publish {model.text_of(seed)}"
