@@ -25,6 +25,13 @@ def run(*args):
     return list(csv.reader(io.StringIO(done.stdout)))[1:]
 
 
+def run_and_kill(delay, *args):
+    victim = subprocess.Popen(LEDGER + list(args), stdout=subprocess.DEVNULL)
+    time.sleep(delay)
+    victim.kill()
+    victim.wait()
+
+
 def save(name, header, rows):
     with open(name, "w", encoding="utf-8", newline="") as file:
         csv.writer(file).writerows([header.split(",")] + rows)
@@ -47,6 +54,21 @@ early = rng.sample([position for position, long in longs.items() if long], len(l
 exercised = Counter({position: rng.randint(1, longs[position]) for position in early})
 notices = [(f"auto-{3 * at + 1}", *position, exercised[position]) for at, position in enumerate(early)]
 run("record-all", save("notices.csv", "notice,series,holder,contracts", notices))
+
+# An amendment that's killed leaves the old size or the new one, and the other notices as they were.
+listed = run("notices")
+amendable = [at for at, position in enumerate(early) if longs[position] > 1]
+for at, delay in zip(amendable, [0.1, 0.15, 0.2]):
+    position, old_row = early[at], listed[at]
+    exercised[position] = 1 if exercised[position] > 1 else longs[position]
+    new_row = [old_row[0], *position, str(exercised[position]), "waiting"]
+    run_and_kill(delay, "amend", new_row[0], new_row[3])
+    amended = listed[:at] + [new_row] + listed[at + 1 :]
+    assert run("notices") in (listed, amended)
+    run("amend", new_row[0], new_row[3])
+    listed = amended
+
+assert run("notices") == listed
 
 declined = Counter({position: rng.randint(1, longs[position]) for position in early[:3]})
 for position, contracts in declined.items():
@@ -76,10 +98,7 @@ for position in in_order:
 
 save("prices.csv", "series,type,strike,price", prices)
 for delay in [0.1, 0.2, 0.3]:
-    victim = subprocess.Popen(LEDGER + ["expire", "prices.csv"], stdout=subprocess.DEVNULL)
-    time.sleep(delay)
-    victim.kill()
-    victim.wait()
+    run_and_kill(delay, "expire", "prices.csv")
     assert run("notices")[len(notices) :] in ([], automatic)
 
 assert run("expire", "prices.csv") == automatic
