@@ -85,6 +85,11 @@ pub fn Book.check_room(self, contracts: Contracts) fails Refusal {
 
 // Sets aside more short interest for a pending notice, or less.
 pub fn Book.amend(edit self, id: Name, contracts: Contracts) fails Refusal {
+  claim succeeds
+    == old (@pending.get(id) is some(had) and contracts != had and contracts - had <= @remaining)
+  claim if succeeds { @pending.get(id) == contracts }
+  claim if fails { identical(self, old self) }
+
   @check_can_amend(id, contracts)
   @remaining -= contracts - @pending[id]
   @pending[id] = contracts

@@ -287,6 +287,18 @@ fn Day.enter(edit self, take notice: Notice) {
 }
 
 fn Day.amend(edit self, id: Name, contracts: Contracts) {
+  claim succeeds == rulebook.allows(old self, :amend(id, contracts))
+  claim if succeeds { rulebook.follows(old self, :amend(id, contracts), self) }
+
+  // No other notice changes its size, its ending or its place in the order of arrival.
+  claim @entries.keys() == (old @entries).keys()
+  claim every other: Name {
+    if other != id {
+      @entries.get(other) == (old @entries).get(other)
+        and identical(@ending_of(other), (old self).ending_of(other))
+    }
+  }
+
   @check_before_cutoff()
   edit entry = @entries.get(id) else fail Refusal.unknown_notice
   edit book = @books[entry.notice.series]
@@ -294,6 +306,7 @@ fn Day.amend(edit self, id: Name, contracts: Contracts) {
   if edit @holders is some(holders) { holders.amend(entry.notice, contracts) }
   book.amend(id, contracts)
   entry.notice.contracts = contracts
+  proof one_size_changes(old @entries, @entries, old @books, @books, id)
 }
 
 fn Day.cancel(edit self, id: Name, canceller: Canceller) {

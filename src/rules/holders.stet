@@ -155,6 +155,14 @@ pub fn Holders.release(edit self, notice: Notice) {
 // Counts a notice that's already counted at a new size instead.
 pub fn Holders.amend(edit self, notice: Notice, contracts: Contracts) fails Refusal {
   proved require notice.contracts <= @exercised_by(notice.series, notice.holder)
+  claim succeeds
+    == old (@exercised_by(notice.series, notice.holder) + contracts - notice.contracts
+      <= @long_of(notice.series, notice.holder))
+  claim if succeeds {
+    has_moved(old self, self, notice, contracts - notice.contracts)
+  } else {
+    identical(self, old self)
+  }
 
   edit holding = @by_series[notice.series][notice.holder]
   increase = contracts - notice.contracts

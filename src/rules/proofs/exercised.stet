@@ -74,6 +74,63 @@ proof fn one_total_changes(
   }
 }
 
+// If only this notice's entry differs, each total changes by its part alone.
+proof fn one_size_changes(
+  was: Map<Name, Entry>,
+  now: Map<Name, Entry>,
+  before: Map<Name, Book>,
+  after: Map<Name, Book>,
+  id: Name,
+) {
+  require was.keys() == now.keys()
+  require every other, entry in was { other == id or now.get(other) == entry }
+  require every other, entry in was {
+    rulebook.is_cancelled(before, entry.notice.series, other)
+      == rulebook.is_cancelled(after, entry.notice.series, other)
+  }
+
+  claim every series: Name {
+    every holder: Name? {
+      total_without(was, before, id, series, holder)
+        == total_without(now, after, id, series, holder)
+    }
+  } by {
+    one_total_changes(was, before, after, id, series, holder)
+    one_entry_changes(was, now, after, id, series, holder)
+  }
+}
+
+proof fn one_entry_changes(
+  was: Map<Name, Entry>,
+  now: Map<Name, Entry>,
+  books: Map<Name, Book>,
+  id: Name,
+  series: Name,
+  holder: Name?,
+) {
+  require was.keys() == now.keys()
+  require every other, entry in was { other == id or now.get(other) == entry }
+  claim total_without(was, books, id, series, holder)
+    == total_without(now, books, id, series, holder)
+
+  (first, second) = (was.entry_list(), now.entry_list())
+  if first.find_where(entry => entry.key == id) is some(at) {
+    prove first.without(at) == second.without(at)
+    sum_without(
+      first,
+      at,
+      entry => rulebook.live_part(books, entry.key, entry.value.notice, series, holder),
+    )
+    sum_without(
+      second,
+      at,
+      entry => rulebook.live_part(books, entry.key, entry.value.notice, series, holder),
+    )
+  } else {
+    prove first == second
+  }
+}
+
 // `holders` is these longs, with all of the day's notices counted but those in `rest`.
 spec fn has_counted(
   holders: Holders,
