@@ -7,7 +7,8 @@ Build it with `stet release -o out/ledger`, and put out/ on your PATH.
 
     printf 'series,account,contracts\nXYZ-C50,A,60\nXYZ-C50,B,40\n' > positions.csv
     ledger today open positions.csv
-    ledger today record N1 XYZ-C50 Ann 30    # id, series, holder, contracts
+    ledger today record N1 XYZ-C50 Ann 35    # id, series, holder, contracts
+    ledger today amend N1 30                 # its new size
     ledger today record N2 XYZ-C50 Bob 80    # refused: only 70 are left
     printf 'notice,series,holder,contracts\nN3,XYZ-C50,Cy,5\n' | ledger today record-all -
     ledger today withdraw N3
@@ -26,6 +27,8 @@ Build it with `stet release -o out/ledger`, and put out/ on your PATH.
     B,XYZ-C50,N1,1,12
 
 `status`, `notices`, `series`, `holders` and `assignments [--account NAME] [--lot N]` show the day, `cancel ID` is the desk's own cancellation, and `--help` lists them all. `assignments` refuses an account that's in none of the day's positions, and a lot that isn't published or isn't drawn, so a header alone means that nothing has been assigned so far.
+
+`amend ID CONTRACTS` changes the size of a notice that's neither assigned nor cancelled, until the cutoff. CONTRACTS is the new size, and has to be at least 1, so a holder who wants none withdraws. The notice keeps its id and its place in the order of arrival. Contracts that it gives up are free at once. An increase is refused if it's more than the series' remaining short interest or, once longs are loaded, than the holder has unexercised. From then on, recording the notice again is a repeat only with its new size. An earlier release can't open a day once it has an amendment.
 
 After a crash, run the interrupted command again: one that was already saved changes nothing and prints the same, though `record-all` may give another reason for a refusal, `expire` shows its notices as they now stand, and `publish` is refused once its lot is drawn, since a day can't use a seed twice. Commands that run at the same time take turns.
 
@@ -76,24 +79,24 @@ And `holders` then prints:
 
 **Check that both files are whole and right before you run them,** since a day takes only one set of longs and expires only once. A wrong automatic notice can be cancelled, but one that's missing can't be added. `close` doesn't ask whether the day should have expired, and is final too.
 
-An earlier release can't open a day once it has longs.
+A release from before `longs` can't open a day once it has them.
 
 ## Choosing a seed
 The desk supplies the seed, and a draw is fair only if nobody could choose it. Whoever can choose may try seeds on a copy of the day, and publish one that spares an account. `verify` would still pass. So name a public number beforehand that comes out after the cutoff, such as that evening's lottery result, and publish it as the seed.
 
-Once that number is out, anyone with the journal can work out the draw. Cancelling a notice then can shift the draw of the later notices in its series. The desk can do that even after the cutoff, and a holder can withdraw from a lot that's published before it. Run `expire` before the number is out too, or whoever writes its file could try out what each choice of rows and prices would draw.
+Once that number is out, anyone with the journal can work out the draw. Cancelling a notice then can shift the draw of the later notices in its series. The desk can do that even after the cutoff, and a holder can withdraw from a lot that's published before it, or amend their notice to a size whose draw they like. Run `expire` before the number is out too, or whoever writes its file could try out what each choice of rows and prices would draw.
 
 ## The lot
 Each unassigned short contract in a series is a ticket, and the tickets are lined up by account name, in the order of the names' UTF-8 bytes. Each notice that's still pending, in order of arrival, takes one ticket at random for each of its contracts, and the line closes up each time. Its generator is xoshiro256\*\*, seeded through SplitMix64 with the first 8 bytes (little-endian) of the SHA-256 of the seed, the lot's number and the notice's id, joined by line feeds. With n tickets left, the generator's next output x picks ticket ⌊xn / 2⁶⁴⌋, counting from 0, but is skipped if xn mod 2⁶⁴ is less than 2⁶⁴ mod n. test/redraw.py works out lots from this paragraph alone.
 
-A run takes longer as its journal grows. With 200,000 positions and 100,000 notices for 10 million contracts, each command took under 2 seconds. With 2 million positions and a million notices, the slowest took 30 seconds and 3.5 GB. With 2 million long positions as well, `longs`, `expire` and `holders` each took under 8 seconds. A draw also takes time for each contract: 300 million among 100,000 accounts took 90 seconds.
+A run takes longer as its journal grows. With 200,000 positions and 100,000 notices for 10 million contracts, each command took under 2 seconds. With 2 million positions and a million notices, the slowest took 30 seconds and 3.5 GB. With 2 million long positions as well, `longs`, `amend`, `expire` and `holders` each took under 8 seconds. A draw also takes time for each contract: 300 million among 100,000 accounts took 90 seconds.
 
 ## What's proved, and what's tested
 Each proof is about calls that finish. That none panics or runs forever is only tested.
 
 **Proved,** of any day that the rules in src/rules can reach, whether by commands or by replay:
 - No account's shares of a series' notices add up to more than it was short when the day opened.
-- An assigned notice is assigned in full. Once a notice is assigned or cancelled, that never changes. No notice is forgotten, no drawn lot leaves one of its own pending, and a closed day has none pending.
+- An assigned notice is assigned in full, at its latest size. Only a notice's size can change, and only while it's pending and before the cutoff. Once a notice is assigned or cancelled, that never changes. No notice is forgotten, no drawn lot leaves one of its own pending, and a closed day has none pending.
 - A series' assigned contracts add up to those of its notices that have ended and weren't cancelled, which at the close is all that weren't cancelled.
 - A notice is assigned only in a lot whose seed is published, and a published seed never changes.
 - Neither the cutoff nor the close can be undone.
@@ -102,13 +105,14 @@ Each proof is about calls that finish. That none panics or runs forever is only 
 
 **Proved of each event** that a command hands to the day, where "accepted" leaves repeats aside. src/rules/rulebook.stet has the exact rules.
 - Before the cutoff, a notice with a new id in a known series is accepted exactly when it fits in the short interest that's neither assigned nor pending and, once longs are loaded, in what its holder is long and hasn't exercised.
+- An amendment is accepted exactly when the notice is pending, the cutoff hasn't come, and any increase fits in the series' remaining short interest and, once longs are loaded, in what its holder has unexercised. The notice then has the size that was asked for, and keeps its place in its lot.
 - A withdrawal is accepted exactly when the notice is pending and the cutoff hasn't come, and the desk's cancellation whenever it's pending. With no lot left to draw, `publish` is accepted exactly when a notice is pending and no earlier lot has its seed, and an open day's `close` exactly when no notice is pending.
 - Longs are accepted exactly when the day is open, before its cutoff and without longs, and has each of their series, none of which is long more than it opened short, and nobody has exercised more than they'd be long. They're kept as given, and never change.
 - An instruction to decline is accepted exactly when it's before the cutoff, the longs list that holder in that series, and it's no more than they're long. It replaces their instruction there, and nothing else changes one.
 - An expiry is accepted exactly when the day has longs and each series that it names, is past its cutoff, and has neither closed nor expired. So it's never refused for lack of short interest.
 - Expiry exercises exactly the in-the-money contracts that are neither exercised nor declined. Each holder's are in one notice for each series, which has an unused id and waits for the next lot.
-- Any other accepted event records or ends only the notice that it names, and one that's refused changes nothing.
-- An event is taken for a repeat exactly when the day already shows it, which for a notice means the same id, series, holder and size, and not cancelled. A repeat succeeds and changes nothing. Any other event that succeeds is added to the change that's to be saved.
+- Any other accepted event records, amends or ends only the notice that it names, and one that's refused changes nothing.
+- An event is taken for a repeat exactly when the day already shows it, which for a notice means the same id, series, holder and size, and not cancelled, and for an amendment that the notice has that size and isn't cancelled. A repeat succeeds and changes nothing. Any other event that succeeds is added to the change that's to be saved.
 
 **Proved of the lot:**
 - A draw assigns each of its lot's pending notices in full, never runs out of tickets, and gives only events that the day accepts.
@@ -125,5 +129,6 @@ Each proof is about calls that finish. That none panics or runs forever is only 
 - That a change is saved and replayed as it was made, and that earlier releases' journals still open, even with one seed on several lots.
 - That kills, power failures and failing disks lose nothing that was reported and leave no command half done, that a journal that's damaged, cut short or missing is an error, and that simultaneous commands hold the lock and take turns.
 - The names and the order of automatic notices, and that a crash leaves all of them or none.
+- That a crash during `amend` leaves the old size or the new one.
 - That an input that's cut off inside a row changes nothing.
 - Reading the arguments and CSV files, including strikes and prices, turning each command into its events or its list, recognizing a repeated `draw`, which rows a list has and how they're printed, the reason that's given for a refusal, and the other exit codes.
