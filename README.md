@@ -92,43 +92,55 @@ Each unassigned short contract in a series is a ticket, and the tickets are line
 A run takes longer as its journal grows. With 200,000 positions and 100,000 notices for 10 million contracts, each command took under 2 seconds. With 2 million positions and a million notices, the slowest took 30 seconds and 3.5 GB. With 2 million long positions as well, `longs`, `amend`, `expire` and `holders` each took under 8 seconds. A draw also takes time for each contract: 300 million among 100,000 accounts took 90 seconds.
 
 ## What's proved, and what's tested
-Each proof is about calls that finish. That none panics or runs forever is only tested.
+The proofs are about the day that a command holds in memory. **Reading your input, saving the day, replaying it and printing its lists are only tested,** and every rule below relies on them. No proof stops an older copy of the folder from taking the day back, or says that a command won't panic or run forever.
 
-**Proved,** of any day that the rules in src/rules can reach, whether by commands or by replay:
-- No account's shares of a series' notices add up to more than it was short when the day opened.
-- An assigned notice is assigned in full, at its latest size. Only a notice's size can change, and only while it's pending and before the cutoff. Once a notice is assigned or cancelled, that never changes. No notice is forgotten, no drawn lot leaves one of its own pending, and a closed day has none pending.
-- A series' assigned contracts add up to those of its notices that have ended and weren't cancelled, which at the close is all that weren't cancelled.
+Here a notice is *pending* until it's assigned or cancelled, even while `notices` shows it as "waiting". A seed is *published* once `publish` has recorded it, whether or not anyone was told.
+
+**Proved of every day:**
+- No account is assigned more of a series than it was short when the day opened.
+- An assigned notice is assigned in full, at its latest size.
+- Only a notice's size can be changed, and only while it's pending and before the cutoff. Once it's assigned or cancelled, it stays so.
+- No notice is forgotten. A drawn lot leaves none of its own pending, and a closed day has none pending.
+- The contracts assigned in a series add up to its assigned notices, which at the close are all that weren't cancelled.
 - A notice is assigned only in a lot whose seed is published, and a published seed never changes.
-- Neither the cutoff nor the close can be undone.
-- Once longs are loaded, a holder's notices in a series that aren't cancelled add up to no more than they're long, and to just the total that the day keeps for `holders`.
-- A day expires at most once.
+- Once longs are loaded, no holder has exercised more of a series than they're long. The day's total for them is the sum of their notices that aren't cancelled.
+- Neither the cutoff nor the close can be undone, and a day expires at most once.
 
-**Proved of each event** that a command hands to the day, where "accepted" leaves repeats aside. src/rules/rulebook.stet has the exact rules.
-- Before the cutoff, a notice with a new id in a known series is accepted exactly when it fits in the short interest that's neither assigned nor pending and, once longs are loaded, in what its holder is long and hasn't exercised.
-- An amendment is accepted exactly when the notice is pending, the cutoff hasn't come, and any increase fits in the series' remaining short interest and, once longs are loaded, in what its holder has unexercised. The notice then has the size that was asked for, and keeps its place in its lot.
-- A withdrawal is accepted exactly when the notice is pending and the cutoff hasn't come, and the desk's cancellation whenever it's pending. With no lot left to draw, `publish` is accepted exactly when a notice is pending and no earlier lot has its seed, and an open day's `close` exactly when no notice is pending.
-- Longs are accepted exactly when the day is open, before its cutoff and without longs, and has each of their series, none of which is long more than it opened short, and nobody has exercised more than they'd be long. They're kept as given, and never change.
+**Proved of each request** to change an opened day. src/rules/rulebook.stet has the exact rules.
+- A request is a repeat exactly when the day already shows it. For a notice, that means the same id, series, holder and size, and for an amendment the same size. A cancelled notice matches neither. A repeat succeeds and changes nothing, so the rules below leave repeats aside.
+- A refused request changes nothing. An accepted one is added to what's to be saved.
+- A notice is accepted exactly when it's before the cutoff, its id is new, its series is known and it fits. To fit, it can't be more than the short interest that's neither assigned nor pending or, once longs are loaded, than its holder has unexercised.
+- An amendment is accepted exactly when it's before the cutoff, the notice is pending and any increase fits in the same way. The notice then has the size that was asked for, and keeps its place in its lot.
+- A withdrawal is accepted exactly when it's before the cutoff and the notice is pending. The desk can cancel any pending notice, and no other.
+- Recording, amending, withdrawing or cancelling a notice changes no other notice.
+- `publish` is accepted exactly when no lot waits for its draw, a notice is pending and no earlier lot has that seed.
+- `close` is accepted exactly when no lot waits for its draw and no notice is pending.
+- Longs are accepted exactly when it's before the cutoff, the day has none yet and they agree with it. To agree, each series has to be known and long no more than it opened short, and no holder may have exercised more than they'd be long. They're kept as given, and never change.
 - An instruction to decline is accepted exactly when it's before the cutoff, the longs list that holder in that series, and it's no more than they're long. It replaces their instruction there, and nothing else changes one.
-- An expiry is accepted exactly when the day has longs and each series that it names, is past its cutoff, and has neither closed nor expired. So it's never refused for lack of short interest.
-- Expiry exercises exactly the in-the-money contracts that are neither exercised nor declined. Each holder's are in one notice for each series, which has an unused id and waits for the next lot.
-- Any other accepted event records, amends or ends only the notice that it names, and one that's refused changes nothing.
-- An event is taken for a repeat exactly when the day already shows it, which for a notice means the same id, series, holder and size, and not cancelled, and for an amendment that the notice has that size and isn't cancelled. A repeat succeeds and changes nothing. Any other event that succeeds is added to the change that's to be saved.
+- An expiry is accepted exactly when it's after the cutoff, the day has longs, each series that it names is known, and the day has neither closed nor expired. So it's never refused for lack of short interest.
+- In the series that it names, expiry exercises exactly the in-the-money contracts that are neither exercised nor declined. A holder's contracts in a series go into one notice, which has an unused id and waits for the next lot.
 
 **Proved of the lot:**
-- A draw assigns each of its lot's pending notices in full, never runs out of tickets, and gives only events that the day accepts.
-- The code that makes a notice's generator is given its lot's own seed and number, and no others.
-- Of the numbers below the count of tickets, each account is picked by exactly as many as it has contracts unassigned.
-- `verify`'s comparison passes a saved draw exactly when it's what the lot gives on the day just before it. So it finds assignments that were altered. It can't find a mistake in the lot, whose code it shares, or a journal that was rewritten with another seed or other notices. Compare the seeds that `status` shows with those that were announced.
+- A draw assigns each of its lot's pending notices in full, never runs out of tickets, and breaks none of the day's rules.
+- Each account has exactly one ticket for each contract that it has unassigned, and the lot's own seed and number are the ones given to make a notice's generator. That the generator then picks tickets evenly is only tested.
+- The comparison in `verify` passes a saved draw exactly when it's what the lot gives on the day just before it. That `verify` compares every saved draw, and reports one that differs, is only tested.
 
-**Proved of the command:** that the code which writes assignment lists refuses exactly when it's given an account that's in none of the day's positions, or a lot that isn't drawn; that it exits with 3 if its work was done but its output was lost; that it takes a lock before it opens the journal; that src/store passes on any failure to append to the journal or to save its count of changes; and that `verify` does nothing to files but read and lock them.
+`verify` can't find a mistake in the lot, whose code it shares, or a journal that was rewritten with another seed or other notices. Compare the seeds that `status` shows with those that were announced.
 
-**Checked on every replay:** each saved event goes through the rules again, so a journal that breaks them can't be opened. Nor can one with fewer changes than the folder's count of them. Only `verify` compares its assignments with the seed. Replay lets two lots share a seed, since earlier releases allowed that.
+**Proved of the command:**
+- An assignment list is refused exactly when it's for an account that's in none of the day's positions, or a lot that isn't drawn.
+- The exit code is 3 if the work was done but its output was lost.
+- The code that saves a change never succeeds after failing to add to the journal or to save the count of changes. That the command then exits with 3 is only tested.
+- A lock is taken before the journal is opened. That it's held, and keeps other commands out, is only tested.
+- `verify` does nothing to files but read and lock them.
 
-**Only tested:**
-- That a draw is fair, follows "The lot" to the last ticket, and comes out the same from the same seed and journal. The proofs leave out how the generator is seeded and used, and the order of the accounts. (The compiler does keep the rules from files, clocks and outside randomness.)
-- That a change is saved and replayed as it was made, and that earlier releases' journals still open, even with one seed on several lots.
-- That kills, power failures and failing disks lose nothing that was reported and leave no command half done, that a journal that's damaged, cut short or missing is an error, and that simultaneous commands hold the lock and take turns.
-- The names and the order of automatic notices, and that a crash leaves all of them or none.
-- That a crash during `amend` leaves the old size or the new one.
+**Checked on every replay:** each saved change goes through the rules again, so a journal that breaks them can't be opened. Nor can one with fewer changes than the folder's count of them. Only `verify` compares its assignments with the seed. Replay lets two lots share a seed, since earlier releases allowed that.
+
+**Also only tested:**
+- That a draw is fair, follows "The lot" to the last ticket, and comes out the same from the same seed and journal. (The compiler does keep the rules from files, clocks and outside randomness.)
+- That kills, power failures and failing disks lose nothing that was reported and leave no command half done. So `amend` leaves the old size or the new one, and `expire` all of its notices or none.
+- That a journal that's damaged, cut short or missing is an error.
+- That earlier releases' journals still open, even with one seed on several lots.
 - That an input that's cut off inside a row changes nothing.
-- Reading the arguments and CSV files, including strikes and prices, turning each command into its events or its list, recognizing a repeated `draw`, which rows a list has and how they're printed, the reason that's given for a refusal, and the other exit codes.
+- The names and the order of automatic notices.
+- That each command makes the right request, that a repeated `draw` is recognized, which rows a list has, the reason that's given for a refusal, and the other exit codes.
