@@ -34,3 +34,36 @@ They name these, which look deliberate:
 10. **A header alone can mean "not drawn yet".** Between `publish` and `draw`, `assignments --account A` prints no rows and exits with 0. The draw then gave A 19.
 11. **An older copy of the folder passes for the day.** A copy from before a draw shows its assigned notice as pending, and `verify` exits with 0.
 12. **A huge notice stalls the day.** In a series that's short 2⁶³ − 1, a notice amended to that size is accepted, and `draw` runs, holding the lock, until it's killed. Cancelling the notice lets the lot be drawn.
+
+## 2027-01-07, a second review, of commit 3a85842
+**No bug found.** This one looked where the first didn't, and adds ten gaps to its twelve.
+
+### What was tried
+All of it was on the built program.
+- 17,600 runs of an expiry day's commands, with a kill, SIGTERM, an I/O error, a full disk or a denial at each system call in turn, or three faults in a row. The day was always as before the command or after it, nothing reported was lost, and a retry printed the same. Two runs hung, both with `poll` failing forever with an error that it can't really give.
+- 10,800 folders as a power failure could leave them, rebuilt from the program's traced writes with unsynced sectors dropped at random. Some followed a kill. The same held.
+- Systems that lack locks, syncs or the newer system calls. The command worked, or gave an error and changed nothing.
+- Five earlier releases, back to the first, taking turns with this one on a day. Each refuses an amended day and leaves it alone.
+- Paths with `.`, `..`, links and bytes that aren't UTF-8, inputs from named pipes, closed standard input and error, a slow reader of a long list, and ids that look like options. Numbers such as `1.000`, `1e1` and 2⁶⁴ + 5 are rejected.
+- Lopsided days: 400,000 series, 400,000 holders in one series, 400,000 ids that expiry has to skip, and one draw of 2.4 GB, which was slowest at 22 seconds. With 500 lots in a series of 200,000 accounts, `verify` took 35 seconds.
+
+Still not tried: real power failures, a second user, and a network disk.
+
+### For the owner to decide
+Each was seen, and the day is the first review's unless it says otherwise.
+
+README.md and NOTES.md don't mention these:
+
+13. **A command that waits its turn is usually overtaken by a later one.** During a `draw` of about 4 seconds (30 million contracts, 100,000 accounts), `record N2 S Bob 5` was started, and `cutoff` 2 seconds after it. In 10 tries of 12, N2 was refused with "the cutoff has passed". Likewise `amend N3 25`, and `amend N3 20` 2 seconds later, left N3 at 25 in 7 tries of 8. It isn't counted as a bug, since the commands overlap and README.md promises only that they take turns. But NOTES.md says that the cutoff is when the desk runs `cutoff`, and that holder was on time. Should commands be served in order, or README.md say to let them all finish first?
+14. **The spelling of a public number gives the desk a choice of draws,** even if it follows "Choosing a seed". For a notice of 10, B gets 2 with seed `4815162342`, 3 with `4 8 15 16 23 42`, 5 with `4,8,15,16,23,42` and 7 with `4, 8, 15, 16, 23, 42`. Each is the same lottery result, and passes `verify`. Should README.md say to fix the exact spelling beforehand?
+15. **`longs` takes a notices file, and that's final.** This follows from gap 1. With a file whose one notice is Ann's for 6, it prints "loaded long positions in 1 series". The real longs are then refused, and Bob, who's long 60, can't exercise at all that day.
+16. **A retry after a crash can undo a later amendment.** `amend N1 25` is killed once it's saved, and the holder then amends to 20. Running the interrupted command again, as README.md advises, puts N1 back to 25. README.md says that a command that was already saved changes nothing, which holds only if nothing came between.
+17. **A folder that's used again passes for a new day, if the positions are the same.** On a closed day, `open` prints "opened the day with 1 series", and `record N1 XYZ-C50 Ann 10`, the same as yesterday's, prints "recorded N1". Both exit with 0, and nothing is exercised. They're repeats by the rules, but neither says that the day is closed, and README.md's example calls its folder `today`.
+18. **A copy that's made with hard links is the same day.** After `cp -al today trial`, publishing and drawing in `trial` assigned the notice in `today` too, with no warning. So such a copy is no backup either.
+19. **`ledger today/. status` exits with 3** on a sound day, and says that the path is invalid. `today/./` and `.` work, and nothing is lost.
+
+They name these, which look deliberate:
+
+20. **One misspelt holder can keep out the whole longs file.** Before longs are loaded, `record N1 XYZ-C50 ann 5` is published and drawn. Longs that list `Ann` are then refused, by a message that names the series but not the holder, and N1 can't be cancelled. The day can't expire in any series unless the file is altered to match the mistake.
+21. **A mistyped seed can't be corrected.** After `publish 8f3a16`, `publish 8f3a61` is refused. The lot has to be drawn with a seed that wasn't the announced one, or its notices cancelled, and after the cutoff their holders can't send them again.
+22. **The desk can shift a draw by cancelling once the seed is out.** With N1 for 80, N2 for 10, the cutoff and seed `62`, B gets 4 of N2. After `cancel N1` it gets 2, and `verify` passes.
