@@ -51,6 +51,12 @@ fn expect_refusal(command: Str, reason: Str) {
     == CommandResult { exit_code: 1, stderr: "ledger: refused: {reason}\n" }
 }
 
+fn expect_bad_input(command: Str, input: Str, words: Str) {
+  ran = run_command("day {command}", input: input)
+  expect (ran.exit_code, ran.stdout) == (2, "")
+  expect ran.stderr.contains(words)
+}
+
 test "a notice is recorded only if its series has the short interest left" with scenarios {
   with_day([], () => {
     expect output_of("record N1 PUT 'Lee, Ann' 3") == "recorded N1\n"
@@ -114,6 +120,28 @@ test "a file with no header is malformed, even if it has one line or none" with 
     expect ran.exit_code == 2 and ran.stdout == ""
     expect run_command("day record-all -", input: "notice,series,holder,contracts\n")
       == CommandResult { stdout: "notice,result,reason\n" }
+  })
+}
+
+const seed0_positions = "series,account,contracts\nS,A,450\nS,F,100\nS,Z,450\n"
+
+test "a list that's meant for another command, or that the ledger printed, is the wrong file"
+    with scenarios {
+  with_files(() => {
+    assigned = "account,series,notice,lot,contracts\nA,S,N1,1,21\n"
+    expect_bad_input("open -", assigned, "column \"notice\"")
+    expect_refusal("status", "no day has been opened in this folder")
+    expect run_command("day open -", input: seed0_positions)
+      == CommandResult { stdout: "opened the day with 1 series\n" }
+
+    saved = day_files()
+    expect_bad_input("longs -", "notice,series,holder,contracts\nN1,S,Ann,6\n", "column \"notice\"")
+    listed = "{no_notices}N1,S,Ann,6,waiting\nN2,S,Bob,20,cancelled by holder\n"
+    expect_bad_input("record-all -", listed, "column \"state\"")
+    expect day_files() == saved
+
+    expect run_command("day record-all -", input: "contracts,holder,series,notice\n50,H,S,N1\n")
+      == CommandResult { stdout: "notice,result,reason\nN1,recorded,\n" }
   })
 }
 
