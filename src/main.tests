@@ -262,6 +262,57 @@ test "wherever an input is cut inside a row, it's rejected and changes nothing" 
   })
 }
 
+// Each command that reads a file, with a good file's header and row.
+table Input | command: Str   | header: Str                      | row: Str        | earlier: Str {
+  positions | "open -"       | "series,account,contracts"       | "CALL,A,60"     | ""
+  longs     | "longs -"      | "series,holder,contracts"        | "CALL,H,70"     | "open positions.csv"
+  notices   | "record-all -" | "notice,series,holder,contracts" | "M1,CALL,H,50"  | "open positions.csv"
+  prices    | "expire -"     | "series,type,strike,price"       | "CALL,call,5,6" | "open positions.csv;longs longs.csv;cutoff"
+}
+
+// Columns of the ledger's other files and lists, near misses, and one with no name.
+const other_columns: List<Text> = [
+  "notice", "account", "holder", "series", "state", "lot", "kind", "Series", "contracts ", " ", "",
+]
+
+test "a file is taken only if its header has just the command's own columns" (
+  input: Input,
+  layout: Layout,
+  extras: List<(u8, Column)>,
+  has_row: Bool,
+) with scenarios {
+  own_header = input.header.split(',').map(name => copy name)
+  own_row = input.row.split(',').map(cell => copy cell)
+  var header = copy own_header, row = copy own_row, added = List<Text>()
+  for (choice, at) in extras.first_items(3) {
+    name = other_columns[Int(choice) % other_columns.size]
+    header.insert(at, name)
+    row.insert(at, "")
+    added.push(name)
+  }
+
+  plain = Layout { ..layout, has_note: false }
+  with_files(() => {
+    for command in input.earlier.split(';').filter(command => not command.is_empty()) {
+      expect run_command("day {command}").exit_code == 0
+    }
+
+    if not added.is_empty() {
+      before = DayFile.all.map(file => read_file_bytes(file.path()))
+      text = plain.row(header) + if has_row { plain.row(row) } else { "" }
+      ran = run_command("day {input.command}", input: text)
+      expect (ran.exit_code, ran.stdout) == (2, "")
+      expect added.any(
+        name => ran.stderr.contains(if name.is_empty() { "no name" } else { "column \"{name}\"" })
+      )
+      expect DayFile.all.map(file => read_file_bytes(file.path())) == before
+    }
+
+    mended = plain.row(own_header) + plain.row(own_row)
+    expect run_command("day {input.command}", input: mended).exit_code == 0
+  })
+}
+
 test "record-all exits with 1 wherever the refused notice is" with scenarios {
   refused = each(0..4)
   rows = List.filled_by(4, at => "M{at},CALL,H,{if at == refused { 101 } else { 1 }}\n")
