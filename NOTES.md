@@ -47,6 +47,7 @@
 - Automatic notices are recorded by series and then holder, in the order of their UTF-8 bytes, as `auto-1`, `auto-2` and so on. They skip any id that the day has used, even for a cancelled notice. They wait for the next lot, and the desk may cancel them.
 - Repeating the day's longs, a holder's current instruction or the day's expiry succeeds and changes nothing, even after the cutoff or the close. Rows may be in any order, and 50 equals 50.00. A holder who's listed with 0 isn't the same as one who's left out. A listed holder who has given no instruction declines 0.
 - One malformed row rejects a whole file, and so does a missing header, even in an empty file. A notices file may have a header and no rows.
+- A header with extra columns is rejected by the first of them, before any row is judged. A second column with the same name counts as extra.
 - A journal that's damaged, missing or short of a change that was reported is an error. Only a torn last write, which was never reported, is dropped.
 - An earlier release refuses a day that has an amendment, with exit code 3, and one from before `longs` refuses a day that has longs. Each can still run any other day.
 - A day isn't tied to anything outside its folder, so an older copy of the whole folder is a sound day.

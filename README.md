@@ -34,6 +34,8 @@ After a crash, run the interrupted command again: one that was already saved cha
 
 An input to `open`, `longs`, `record-all` or `expire` has to end with a line break, LF or CRLF. Otherwise it may be cut off, and is rejected whole. A file that's cut between two rows can't be noticed, so compare `series`, `holders` or the receipts with what was sent.
 
+Its header has to have just the command's own columns, in any order. **Remove any extra column first,** even one that's empty or has no name, or the file is rejected whole. That keeps out a file that's meant for another command, and a list that the ledger printed.
+
 | Exit code | Meaning |
 |-|-|
 | 1 | Refused. For `record-all`, at least one notice was, and the rest are recorded |
@@ -141,6 +143,6 @@ Here a notice is *pending* until it's assigned or cancelled, even while `notices
 - That kills, power failures and failing disks lose nothing that was reported and leave no command half done. So `amend` leaves the old size or the new one, and `expire` all of its notices or none.
 - That a journal that's damaged, cut short or missing is an error.
 - That earlier releases' journals still open, even with one seed on several lots.
-- That an input that's cut off inside a row changes nothing.
+- That an input that's cut off inside a row, or has an extra column, changes nothing.
 - The names and the order of automatic notices.
 - That each command makes the right request, that a repeated `draw` is recognized, which rows a list has, the reason that's given for a refusal, and the other exit codes.

@@ -115,16 +115,30 @@ fn to_price(text: PriceText) -> Price { Money.read(text) else panic("a price's d
 
 // Returns each row with its line number.
 fn parse_rows<T: csv.Csv + Owned>(text: Str) -> List<(Int, T)> {
+  check_columns(text, csv.column_names<T>())
   var rows = List<(Int, T)>()
   {
     var reader = csv.named_reader(text, ',')
     while reader.next() { rows.push((reader.line, reader.decode<T>())) }
 
-    // Only decoding checks the header. Without this, a lone row would pass for one, and be lost.
+    // Only decoding finds a column that's missing.
     if rows.is_empty() { _ = csv.decode<T>(text, ',') }
   } catch e {
     fail BadInput { message: "{e}" }
   }
 
   rows
+}
+
+// Decoding skips a column that it has no field for, so one kind of file could pass for another.
+fn check_columns(text: Str, own: [Text]) {
+  var header = csv.reader(text, ',')
+  _ = header.next() catch e { fail BadInput { message: "{e}" } }
+  for at, name in header.row {
+    if own.has(name) and not header.row[..at].has(name) { continue }
+    extra = if name.is_empty() { "with no name" } else { "\"{name}\"" }
+    fail BadInput {
+      message: "the header has an extra column {extra}, and should have just {own.join(", ")}",
+    }
+  }
 }

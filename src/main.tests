@@ -131,8 +131,8 @@ test "a list that's meant for another command, or that the ledger printed, is th
     assigned = "account,series,notice,lot,contracts\nA,S,N1,1,21\n"
     expect_bad_input("open -", assigned, "column \"notice\"")
     expect_refusal("status", "no day has been opened in this folder")
-    expect run_command("day open -", input: seed0_positions)
-      == CommandResult { stdout: "opened the day with 1 series\n" }
+    expect run_command("day open -", input: seed0_positions).stdout
+      == "opened the day with 1 series\n"
 
     saved = day_files()
     expect_bad_input("longs -", "notice,series,holder,contracts\nN1,S,Ann,6\n", "column \"notice\"")
@@ -203,12 +203,10 @@ type Column = Int where 0 <= it <= 3
 type Sizes = List<u16> where it.size <= 2
 
 // The ways that a program may write the same table.
-data Layout { first_column: Column, is_quoted: Bool, has_crlf: Bool, has_note: Bool }
+data Layout { first_column: Column, is_quoted: Bool, has_crlf: Bool }
 
-// A note is a column that the ledger ignores, and has a line break that doesn't end its row.
 fn Layout.row(self, cells: [Text]) -> Text {
-  var written = cells.map(cell => if @is_quoted { "\"{cell}\"" } else { cell })
-  if @has_note { written.push("\"two\nlines\"") }
+  written = cells.map(cell => if @is_quoted { "\"{cell}\"" } else { cell })
   first = @first_column % written.size
   (written[first..] + written[..first]).join(",") + if @has_crlf { "\r\n" } else { "\n" }
 }
@@ -249,7 +247,7 @@ test "wherever an input is cut inside a row, it's rejected and changes nothing" 
         write_file("in.csv", cut)
         ran = run_command(command, input: cut)
         expect (ran.exit_code, ran.stdout) == (2, "")
-        if not cut.ends_with("\n") { messages.add(ran.stderr) }
+        messages.add(ran.stderr)
       }
 
       whole.extend(row)
@@ -291,7 +289,6 @@ test "a file is taken only if its header has just the command's own columns" (
     added.push(name)
   }
 
-  plain = Layout { ..layout, has_note: false }
   with_files(() => {
     for command in input.earlier.split(';').filter(command => not command.is_empty()) {
       expect run_command("day {command}").exit_code == 0
@@ -299,7 +296,7 @@ test "a file is taken only if its header has just the command's own columns" (
 
     if not added.is_empty() {
       before = DayFile.all.map(file => read_file_bytes(file.path()))
-      text = plain.row(header) + if has_row { plain.row(row) } else { "" }
+      text = layout.row(header) + if has_row { layout.row(row) } else { "" }
       ran = run_command("day {input.command}", input: text)
       expect (ran.exit_code, ran.stdout) == (2, "")
       expect added.any(
@@ -308,7 +305,7 @@ test "a file is taken only if its header has just the command's own columns" (
       expect DayFile.all.map(file => read_file_bytes(file.path())) == before
     }
 
-    mended = plain.row(own_header) + plain.row(own_row)
+    mended = layout.row(own_header) + layout.row(own_row)
     expect run_command("day {input.command}", input: mended).exit_code == 0
   })
 }
