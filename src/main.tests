@@ -855,6 +855,25 @@ test "once it's too late to amend a notice, its latest size can still be repeate
   })
 }
 
+const lot_published = "the notice's lot has been published"
+
+test "a holder who knows the seed can't steer the draw" with scenarios {
+  with_files(() => {
+    expect run_command("day open -", input: seed0_positions).exit_code == 0
+    _ = output_of("record N1 S H 50")
+    expect output_of("publish seed0") == "published lot 1 with seed seed0\n"
+    saved = day_files()
+    for size in [19, 51, 1001] { expect_refusal("amend N1 {size}", lot_published) }
+    expect output_of("amend N1 50") == "amended N1 to 50\n"
+    expect day_files() == saved
+
+    // A notice that waits for the next lot has no seed yet.
+    for command in ["record N2 S H 5", "amend N2 6"] { _ = output_of(command) }
+    expect output_of("draw 1")
+      == "account,series,notice,lot,contracts\nA,S,N1,1,21\nF,S,N1,1,4\nZ,S,N1,1,25\n"
+  })
+}
+
 // Another program, which ignores the seed and gives all of N1 to one account.
 fn rig_the_lot(_name: Str) -> u8 {
   _ = journal.update("day", (edit change) => {
