@@ -38,6 +38,14 @@ pub type Change { pub readonly day: Day, events: List<Event> = [] }
       every earlier in 0..lot { @day.seeds[earlier] != @day.seeds[lot] }
     }
   }
+  // Once a lot's seed is published, no notice in it changes size.
+  claim every method {
+    every id, was in old @day.entries {
+      if was.lot <= (old @day.seeds).size {
+        @day.entries.get(id)?.notice.contracts == was.notice.contracts
+      }
+    }
+  }
 
 // A repeat of an earlier event succeeds, and changes nothing.
 pub fn Change.apply(edit self, take event: Event) fails Refusal {
