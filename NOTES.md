@@ -1,8 +1,5 @@
 # Notes
 
-## Open questions
-- **May a notice be amended once its lot's seed is published?** Today it may, until the draw or the cutoff, since the ticket refuses only one that's assigned or cancelled. Its holder could then work out the draw for each size, and pick one. They can already do as much by sending many small notices and withdrawing some, and a seed that's published after the cutoff stops both. The other choice is to refuse it, or just an increase, while the notice's lot waits for its draw.
-
 ## Rules that must always hold
 1. No account is assigned more contracts in a series than it was short at the start of the day.
 2. Every notice ends the day assigned in full or cancelled: never both, never partly, and never neither.
@@ -20,21 +17,22 @@
 14. An amended notice that's assigned is assigned at its latest size.
 15. Amending a notice changes no other notice.
 16. A crash during `amend` leaves the notice with its old size or its new one.
+17. Once a lot's seed is published, no notice in it changes size.
 
 ## Other rules
 - The desk supplies each seed, and the ledger doesn't ask where it came from.
 - The cutoff is when the desk runs `cutoff`. It stops new notices, amendments, withdrawals, longs and instructions to decline. Only `expire` makes notices after it. The desk may still cancel a notice that isn't assigned.
-- Until the cutoff, a notice may be amended or withdrawn even after its lot's seed is published, but not once it's assigned.
+- Until the cutoff, a notice may be withdrawn even after its lot's seed is published, but not once it's assigned.
 - A lot takes every waiting notice, in all series. A notice that's recorded after a seed is published waits for the next lot.
 - `publish` is refused if no notice is waiting, or if the last lot isn't drawn. Those reasons come before a used seed, whose refusal names the first lot that has it. A lot has to be drawn even if all its notices were cancelled.
-- A day from an earlier release may have one seed on several lots. It still opens, draws, closes and verifies, with the same assignments.
+- A day from an earlier release may have one seed on several lots, or a notice that was amended in a published lot. It still opens, draws, closes and verifies, with the same assignments.
 - `assignments` judges the account before the lot. An account is known if any series lists it, even with a position of 0. Without `--lot`, the list has the lots that are drawn so far, even while another waits for its draw.
 - `close` doesn't need a `cutoff` first. It's refused while any notice is pending, and never cancels or assigns one itself.
 - A cancelled notice frees its short interest, and its holder's long position, at once. Its id can't be used again that day, even for the same notice. A refused notice isn't journaled, and its id stays free.
 - Recording a notice whose id and details match a live one is a repeat, even within one file or after the cutoff. It succeeds, and exercises nothing more. Only an amended notice's latest size matches.
 - An amended notice keeps its id, series, holder, lot and place in the order of arrival. Contracts that it gives up are free at once, both in its series and for its holder.
-- `amend` is refused, in this order: after the cutoff; for a notice that's unknown, assigned or cancelled; for an increase that's more than the series' remaining short interest; and, once longs are loaded, for one that's more than the holder has unexercised. Rules 1 and 11 call for the last two.
-- Amending a notice that isn't cancelled to the size that it has succeeds and changes nothing, even once it's assigned, and after the cutoff or the close.
+- `amend` is refused, in this order: after the cutoff; for a notice that's unknown, assigned or cancelled; for one whose lot is published; for an increase that's more than the series' remaining short interest; and, once longs are loaded, for one that's more than the holder has unexercised. Rules 1 and 11 call for the last two.
+- Amending a notice that isn't cancelled to the size that it has succeeds and changes nothing, even once its lot is published or drawn, and after the cutoff or the close.
 - Names are compared exactly, even those that look alike, so `N1` with a zero-width space is another notice. They can't be empty, begin or end with a space, or have control characters. They're printed as given, with no guard against a spreadsheet reading one as a formula.
 - A positions file needs at least one row, and can't list an account twice in a series. A position may be 0. A series' total has to fit in a signed 64-bit integer.
 - A longs file or an expiry file needs at least one row too, and can't list a holder twice in a series, or an expiring series twice. A long position may be 0.

@@ -28,7 +28,7 @@ Build it with `stet release -o out/ledger`, and put out/ on your PATH.
 
 `status`, `notices`, `series`, `holders` and `assignments [--account NAME] [--lot N]` show the day, `cancel ID` is the desk's own cancellation, and `--help` lists them all. `assignments` refuses an account that's in none of the day's positions, and a lot that isn't published or isn't drawn, so a header alone means that nothing has been assigned so far.
 
-`amend ID CONTRACTS` changes the size of a notice that's neither assigned nor cancelled, until the cutoff. CONTRACTS is the new size, and has to be at least 1, so a holder who wants none withdraws. The notice keeps its id and its place in the order of arrival. Contracts that it gives up are free at once. An increase is refused if it's more than the series' remaining short interest or, once longs are loaded, than the holder has unexercised. From then on, recording the notice again is a repeat only with its new size. An earlier release can't open a day once it has an amendment.
+`amend ID CONTRACTS` changes the size of a notice that's waiting for the next lot, until the cutoff. Once its lot's seed is published, its size is fixed. CONTRACTS is the new size, and has to be at least 1, so a holder who wants none withdraws. The notice keeps its id and its place in the order of arrival. Contracts that it gives up are free at once. An increase is refused if it's more than the series' remaining short interest or, once longs are loaded, than the holder has unexercised. From then on, recording the notice again is a repeat only with its new size. An earlier release can't open a day once it has an amendment.
 
 After a crash, run the interrupted command again: one that was already saved changes nothing and prints the same, though `record-all` may give another reason for a refusal, `expire` shows its notices as they now stand, and `publish` is refused once its lot is drawn, since a day can't use a seed twice. Commands that run at the same time take turns.
 
@@ -86,7 +86,7 @@ A release from before `longs` can't open a day once it has them.
 ## Choosing a seed
 The desk supplies the seed, and a draw is fair only if nobody could choose it. Whoever can choose may try seeds on a copy of the day, and publish one that spares an account. `verify` would still pass. So name a public number beforehand that comes out after the cutoff, such as that evening's lottery result, and publish it as the seed.
 
-Once that number is out, anyone with the journal can work out the draw. Cancelling a notice then can shift the draw of the later notices in its series. The desk can do that even after the cutoff, and a holder can withdraw from a lot that's published before it, or amend their notice to a size whose draw they like. Run `expire` before the number is out too, or whoever writes its file could try out what each choice of rows and prices would draw.
+Once that number is out, anyone with the journal can work out the draw. Cancelling a notice then can shift the draw of the later notices in its series. The desk can do that even after the cutoff, and a holder can withdraw from a lot that's published before it. Run `expire` before the number is out too, or whoever writes its file could try out what each choice of rows and prices would draw.
 
 ## The lot
 Each unassigned short contract in a series is a ticket, and the tickets are lined up by account name, in the order of the names' UTF-8 bytes. Each notice that's still pending, in order of arrival, takes one ticket at random for each of its contracts, and the line closes up each time. Its generator is xoshiro256\*\*, seeded through SplitMix64 with the first 8 bytes (little-endian) of the SHA-256 of the seed, the lot's number and the notice's id, joined by line feeds. With n tickets left, the generator's next output x picks ticket ⌊xn / 2⁶⁴⌋, counting from 0, but is skipped if xn mod 2⁶⁴ is less than 2⁶⁴ mod n. test/redraw.py works out lots from this paragraph alone.
@@ -110,9 +110,10 @@ Here a notice is *pending* until it's assigned or cancelled, even while `notices
 
 **Proved of each request** to change an opened day. src/rules/rulebook.stet has the exact rules.
 - A request is a repeat exactly when the day already shows it. For a notice, that means the same id, series, holder and size, and for an amendment the same size. A cancelled notice matches neither. A repeat succeeds and changes nothing, so the rules below leave repeats aside.
+- No request changes the size of a notice whose lot's seed is published.
 - A refused request changes nothing. An accepted one is added to what's to be saved.
 - A notice is accepted exactly when it's before the cutoff, its id is new, its series is known and it fits. To fit, it can't be more than the short interest that's neither assigned nor pending or, once longs are loaded, than its holder has unexercised.
-- An amendment is accepted exactly when it's before the cutoff, the notice is pending and any increase fits in the same way. The notice then has the size that was asked for, and keeps its place in its lot.
+- An amendment is accepted exactly when it's before the cutoff, the notice is pending, its lot isn't published and any increase fits in the same way. The notice then has the size that was asked for, and keeps its place in the order of arrival.
 - A withdrawal is accepted exactly when it's before the cutoff and the notice is pending. The desk can cancel any pending notice, and no other.
 - Recording, amending, withdrawing or cancelling a notice changes no other notice.
 - `publish` is accepted exactly when no lot waits for its draw, a notice is pending and no earlier lot has that seed.
@@ -136,13 +137,13 @@ Here a notice is *pending* until it's assigned or cancelled, even while `notices
 - A lock is taken before the journal is opened. That it's held, and keeps other commands out, is only tested.
 - `verify` does nothing to files but read and lock them.
 
-**Checked on every replay:** each saved change goes through the rules again, so a journal that breaks them can't be opened. Nor can one with fewer changes than the folder's count of them. Only `verify` compares its assignments with the seed. Replay lets two lots share a seed, since earlier releases allowed that.
+**Checked on every replay:** each saved change goes through the rules again, so a journal that breaks them can't be opened. Nor can one with fewer changes than the folder's count of them. Only `verify` compares its assignments with the seed. Replay lets two lots share a seed, and a notice be amended in a published lot, since earlier releases allowed those. `verify` passes them too.
 
 **Also only tested:**
 - That a draw is fair, follows "The lot" to the last ticket, and comes out the same from the same seed and journal. (The compiler does keep the rules from files, clocks and outside randomness.)
 - That kills, power failures and failing disks lose nothing that was reported and leave no command half done. So `amend` leaves the old size or the new one, and `expire` all of its notices or none.
 - That a journal that's damaged, cut short or missing is an error.
-- That earlier releases' journals still open, even with one seed on several lots.
+- That earlier releases' journals still open, even with one seed on several lots or an amendment in a published lot.
 - That an input that's cut off inside a row, or has an extra column, changes nothing.
 - The names and the order of automatic notices.
 - That each command makes the right request, that a repeated `draw` is recognized, which rows a list has, the reason that's given for a refusal, and the other exit codes.

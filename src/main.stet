@@ -21,7 +21,7 @@ type Command =
   | longs(positions: cli.FileOrDash)  // load a CSV of series,holder,contracts, to check notices by
   | record(id: Name, series: Name, holder: Name, contracts: Contracts)  // record a notice
   | record_all(notices: cli.FileOrDash)  // record a CSV of notice,series,holder,contracts
-  | amend(id: Name, contracts: Contracts)  // give a pending notice a new size, before the cutoff
+  | amend(id: Name, contracts: Contracts)  // give a waiting notice a new size, before the cutoff
   | decline(series: Name, holder: Name, contracts: Held)  // keep that many from expiry's exercise
   | withdraw(id: Name)  // cancel a notice at its holder's request, before the cutoff
   | cancel(id: Name)  // cancel a notice on the desk's own authority

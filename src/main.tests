@@ -842,6 +842,7 @@ test "only a pending notice can be amended, and to no less than 1" with scenario
 test "once it's too late to amend a notice, its latest size can still be repeated" with scenarios {
   with_day(["record N1 CALL H 30", "amend N1 20", "amend N1 25", "publish s"], () => {
     (later, reason) = each(
+      ("status", lot_published[..]),
       ("draw 1", "the notice has been assigned"),
       ("cutoff", "the cutoff has passed"),
       ("draw 1;cutoff", "the cutoff has passed"),
@@ -852,6 +853,15 @@ test "once it's too late to amend a notice, its latest size can still be repeate
     expect output_of("amend N1 25") == "amended N1 to 25\n"
     for size in [20, 30] { expect_refusal("amend N1 {size}", reason) }
     expect day_files() == saved
+  })
+}
+
+test "a published lot is the reason only for a notice that's still pending in it" with scenarios {
+  with_day(["longs longs.csv", "record N1 CALL Ann 6", "publish s"], () => {
+    expect_refusal("amend N1 11", lot_published)  // That's also more than she's long.
+    expect_refusal("amend N2 1", "there's no notice with that id")
+    expect output_of("withdraw N1") == "cancelled N1\n"
+    expect_refusal("amend N1 5", "the notice has been cancelled")
   })
 }
 
@@ -973,17 +983,27 @@ test "a day that already has one seed on several lots goes on as it would have" 
   })
 }
 
-test "a notice that an earlier release took into a lot can be amended until its draw"
-    with scenarios {
+test "a notice that an earlier release took into a lot can't be amended either" with scenarios {
   with_files(() => {
     for (name, contents) in reused_seed_day { write_file("day/{name}", contents) }
-    expect output_of("amend N4 50") == "amended N4 to 50\n"
-    expect output_of("notices").ends_with("N4,CALL,Di,50,pending in lot 4\n")
+    expect_refusal("amend N4 50", lot_published)
+    expect output_of("notices").ends_with("N4,CALL,Di,20,pending in lot 4\n")
+  })
+}
 
-    // That's all that the earlier lots left.
-    expect output_of("draw 4")
-      == "account,series,notice,lot,contracts\nA,CALL,N4,4,32\nB,CALL,N4,4,15\nC,CALL,N4,4,3\n"
-    expect output_of("verify").ends_with("lot 4 matches its seed\n")
+// A day from a release that let N1 be amended from 50 to 19 after its lot was published. No later
+// release can write it anew.
+const late_amendment_day = embed "golden_late_amendment/"
+
+test "a day that already has an amendment in a published lot goes on as it would have"
+    with scenarios {
+  with_files(() => {
+    for (name, contents) in late_amendment_day { write_file("day/{name}", contents) }
+    expect output_of("amend N1 19") == "amended N1 to 19\n"
+    expect_refusal("amend N1 50", lot_published)
+    expect output_of("draw 1") == "account,series,notice,lot,contracts\nA,S,N1,1,9\nZ,S,N1,1,10\n"
+    _ = output_of("close")
+    expect output_of("verify") == "lot 1 matches its seed\n"
   })
 }
 
@@ -1253,8 +1273,9 @@ test "an amendment takes its turn with other commands" with scenarios {
     ("record N2 CALL H 40", "amend N1 5"),
     ("longs longs.csv", "record N2 CALL H 30"),
     ("publish s", "draw 1"),
-    ("publish s", "withdraw N1"),
-    ("publish s", "cutoff"),
+    ("record N2 CALL H 40", "publish s"),
+    ("record N2 CALL H 40", "withdraw N1"),
+    ("record N2 CALL H 40", "cutoff"),
   )
   with_day(["record N1 CALL H 20", earlier], () => {
     check_concurrent("day amend N1 50", "day {second}", reads: all_reads)
@@ -1443,7 +1464,7 @@ fn Model.amend(edit self, id: Str, contracts: Int) -> Bool {
   had = @notices.get(id) else return false
   if had.is_cancelled() { return false }
   if had.contracts == contracts { return true }
-  if @is_past_cutoff or had.stage is :assigned { return false }
+  if @is_past_cutoff or had.stage is :in_lot | :assigned { return false }
 
   var after = copy self
   after.notices[id].contracts = contracts

@@ -192,6 +192,7 @@ pub table explain(refusal: Refusal) -> Text {
   :before_cutoff                      => "the cutoff hasn't passed yet"
   :already_expired                    => "the day has already expired with other values"
   :same_size                          => "the notice already has that size"
+  :lot_published                      => "the notice's lot has been published"
   :increase_exceeds_remaining(left)   => "the increase exceeds the series' remaining short interest of {left}"
   :increase_exceeds_unexercised(left) => "the increase exceeds the holder's unexercised long position of {left}"
 }

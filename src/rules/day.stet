@@ -162,13 +162,22 @@ pub fn Day.apply(edit self, take event: Event) fails Refusal {
   }
 }
 
-// Refuses a seed that has been used, if there's no other reason to refuse its lot. This isn't part
-// of `apply`, since earlier releases let lots share a seed, and their journals have to replay.
-pub fn Day.check_new_seed(self, seed: Name) fails Refusal {
-  claim succeeds == rulebook.allows_new(self, :publish(seed))
+// Refuses what only earlier releases allowed, after any reason that comes before it. This isn't
+// part of `apply`, since their journals have to replay.
+pub fn Day.check_new(self, event: Event) fails Refusal {
+  claim (succeeds and rulebook.allows(self, event)) == rulebook.allows_new(self, event)
 
-  @check_can_publish()
-  if @seeds.find(seed) is some(index) { fail Refusal.seed_in_use(index + 1) }
+  match event {
+    :publish(seed) => {
+      @check_can_publish()
+      if @seeds.find(seed) is some(index) { fail Refusal.seed_in_use(index + 1) }
+    }
+    :amend(id, _) => {
+      @check_before_cutoff()
+      if @is_pending(id) and @entries[id].lot <= @seeds.size { fail Refusal.lot_published }
+    }
+    else => {}
+  }
 }
 
 // Returns none if the notice is pending or unknown.

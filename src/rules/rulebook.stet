@@ -9,10 +9,15 @@ import ./terms { Longs, Name, Notice, Quotes, Shares }
 
 // Exactly when a command's event has to be accepted, unless it's a repeat.
 pub spec fn allows_new(day: Day, event: Event) -> Bool {
-  allows(day, event) and if event is :publish(seed) { not day.seeds.has(seed) } else { true }
+  allows(day, event) and match event {
+    :publish(seed) => not day.seeds.has(seed)
+    :amend(id, _) => day.waiting.has(id)
+    else => true
+  }
 }
 
-// Exactly when a journal's event has to be accepted. Earlier releases let lots share a seed.
+// Exactly when a journal's event has to be accepted. Earlier releases let lots share a seed, and
+// let a notice be amended in a published lot.
 pub spec fn allows(day: Day, event: Event) -> Bool {
   match event {
     :open(positions) => day.phase is :not_open

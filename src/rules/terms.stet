@@ -81,6 +81,7 @@ pub type Refusal =
   | before_cutoff
   | already_expired
   | same_size
+  | lot_published
   | increase_exceeds_remaining(remaining: Int)
   | increase_exceeds_unexercised(unexercised: Int)
 

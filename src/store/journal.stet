@@ -74,7 +74,7 @@ pub fn Change.apply(edit self, take event: Event) fails Refusal {
   }
 
   if @day.is_repeat(event) { return }
-  if event is :publish(seed) { @day.check_new_seed(seed) }
+  @day.check_new(event)
   @day.apply(copy event)
   @events.push(event)
 }
