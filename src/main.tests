@@ -1302,6 +1302,42 @@ test "of two different openings at once, one wins" with scenarios {
   )
 }
 
+// Another program, which keeps the day locked until its input ends, as a long draw does.
+fn hold_the_day(_name: Str) -> u8 {
+  _lock = io.lock("day/") catch _ { return 1 }
+  _ = io.read_stdin() catch _ { return 1 }
+  0
+}
+
+// Runs `meanwhile` while the day is locked, and then gives the commands that it started time to
+// end.
+fn while_held(meanwhile: fn()) {
+  holder = start_command("", program: "holder")
+  scenarios.wait(10ms)
+  meanwhile()
+  holder.close_input()
+  expect holder.wait_for_exit(1s) == 0
+  scenarios.wait(5s)
+}
+
+test "a notice or an amendment isn't overtaken by a command that came two seconds later"
+    with scenarios {
+  set_time_limit(120s)
+  scenarios.run(main, autostart: false, other_programs: hold_the_day, () => {
+    expect run_command("day open -", input: seed0_positions).exit_code == 0
+    _ = output_of("record N3 S Cy 30")
+    while_held(() => {
+      for command in ["amend N3 25", "amend N3 20", "record N2 S Bob 5", "cutoff"] {
+        _ = start_command("day {command}")
+        scenarios.wait(2s)
+      }
+    })
+
+    expect output_of("notices") == "{no_notices}N3,S,Cy,20,waiting\nN2,S,Bob,5,waiting\n"
+    expect output_of("status").starts_with("the day is past its cutoff")
+  })
+}
+
 // Few ids and small sizes, so that steps often name the same notice, and series run out.
 type Id = Int where 0 <= it <= 5
 type Amount = Int where 1 <= it <= 4
