@@ -1,8 +1,9 @@
 // These tests run the real main on a simulated machine.
 import csv
+import sim
 import server/scenarios {
-  CommandResult, check_all_or_nothing, check_concurrent, power_loss, read_file_bytes, remove_file,
-  run_command, set_disk_fault, start_command, write_file,
+  CommandResult, check_all_or_nothing, check_concurrent, main_host, power_loss, read_file_bytes,
+  remove_file, run_command, set_disk_fault, start_command, write_file,
 }
 
 const positions = "series,account,contracts\nCALL,A,60\nCALL,B,30\nCALL,C,10\nPUT,A,5\n"
@@ -1309,15 +1310,13 @@ fn hold_the_day(_name: Str) -> u8 {
   0
 }
 
-// Runs `meanwhile` while the day is locked, and then gives the commands that it started time to
-// end.
+// Runs `meanwhile` while the day is locked.
 fn while_held(meanwhile: fn()) {
   holder = start_command("", program: "holder")
   scenarios.wait(10ms)
   meanwhile()
   holder.close_input()
   expect holder.wait_for_exit(1s) == 0
-  scenarios.wait(5s)
 }
 
 test "a notice or an amendment isn't overtaken by a command that came two seconds later"
@@ -1333,6 +1332,7 @@ test "a notice or an amendment isn't overtaken by a command that came two second
       }
     })
 
+    scenarios.wait(1s)
     expect output_of("notices") == "{no_notices}N3,S,Cy,20,waiting\nN2,S,Bob,5,waiting\n"
     expect output_of("status").starts_with("the day is past its cutoff")
   })
@@ -1568,6 +1568,16 @@ fn short_interest(series: Series) -> Int {
 }
 
 fn play(edit model: Model, step: Step) {
+  (command, input) = command_for(model, step) else return power_loss()
+  ran = run_command("day {command}", input: input)
+  expect ran.exit_code == if model.step(step) { 0 } else { 1 }
+  if step is :expire(_) and ran.exit_code == 0 {
+    expect ran.stdout == model.notice_list(model.automatic)
+  }
+}
+
+// Returns a step's arguments and its input, or none for a crash.
+fn command_for(model: Model, step: Step) -> (Text, Text)? {
   command = match step {
     :record(id, series, holder, contracts) =>
       "record {id_text(id)} {series.name} {holder.name} {contracts}"
@@ -1580,7 +1590,7 @@ fn play(edit model: Model, step: Step) {
     :draw_first => "draw 1"
     :cutoff => "cutoff"
     :close => "close"
-    :crash => return power_loss()
+    :crash => return none
     :longs(_) => "longs -"
     :decline(series, holder, contracts) => "decline {series.name} {holder.name} {contracts}"
     :expire(_) => "expire -"
@@ -1593,11 +1603,7 @@ fn play(edit model: Model, step: Step) {
     else => ""
   }
 
-  ran = run_command("day {command}", input: input)
-  expect ran.exit_code == if model.step(step) { 0 } else { 1 }
-  if step is :expire(_) and ran.exit_code == 0 {
-    expect ran.stdout == model.notice_list(model.automatic)
-  }
+  (command, input)
 }
 
 fn Model.notice_list(self, ids: [Text]) -> Text {
@@ -1748,6 +1754,106 @@ fn expect_day_ends(edit model: Model, late_steps: [Step]) {
     expect shares.sum(row => row.contracts) <= short
   }
 }
+
+// What may happen while the day is locked.
+type Arrival =
+  | change(Step)
+  | doomed(Step)  // a change that's killed before its turn
+  | kill(u8)      // kills one of those, and the rest are killed last
+  | report(is_verify: Bool)
+  | stalled_pipe  // a change whose input never ends
+
+test "changes take effect in the order in which they began to wait, whoever else comes or goes" (
+  first_steps: List<Step>,
+  arrivals: List<Arrival>,
+  opens_late: Bool,
+) with scenarios {
+  set_time_limit(120s)
+  rows = model_shorts.map(((series, account, short)) => "{series},{account},{short}\n")
+  shorts = "series,account,contracts\n{rows.join("")}"
+  scenarios.run(main, autostart: false, other_programs: hold_the_day, () => {
+    var model = Model {}
+    var exit_codes = List<(scenarios.HostProcess, Int)>(), doomed = List<scenarios.HostProcess>()
+    if opens_late {
+      main_host().edit_disk(disk => disk.folders["day"] = true)
+    } else {
+      expect run_command("day open -", input: shorts).exit_code == 0
+      for step in first_steps.first_items(4) { play(edit model, step) }
+    }
+
+    while_held(() => {
+      exit_codes.push((start_waiting("open -", shorts), 0))
+      for arrival in arrivals {
+        match arrival {
+          :change(step) | :doomed(step) => {
+            (command, input) = command_for(model, step) else continue
+            process = start_waiting(command, input)
+            if arrival is :doomed(_) {
+              doomed.push(process)
+            } else {
+              exit_codes.push((process, if model.step(step) { 0 } else { 1 }))
+            }
+          }
+          :kill(choice) => if not doomed.is_empty() {
+            doomed.remove(Int(choice) % doomed.size).signal(:kill)
+          }
+          :report(is_verify) => if not opens_late {
+            exit_codes.push((start_waiting(if is_verify { "verify" } else { "status" }), 0))
+          }
+          :stalled_pipe => start_command("day record-all -").type_text(notices)
+        }
+      }
+
+      for process in doomed { process.signal(:kill) }
+      for (process, _) in exit_codes { process.signal(:stop) }
+    })
+
+    resume_newest_first(exit_codes.map(((process, _)) => process))
+    for (process, exit_code) in exit_codes { expect process.wait_for_exit(10s) == exit_code }
+    expect_reports(model)
+  })
+}
+
+// Starts a command, and gives it time to read its input.
+fn start_waiting(command: Str, input: Str = "") -> scenarios.HostProcess {
+  process = start_command("day {command}", piped_input: input.bytes)
+  scenarios.wait(10ms)
+  process
+}
+
+// The worst that a scheduler can do: each stopped command gets its chance before the earlier ones.
+fn resume_newest_first(processes: [scenarios.HostProcess]) {
+  for process in processes.reversed() {
+    process.signal(:cont)
+    scenarios.wait(30ms)
+  }
+}
+
+test "a change that's killed at any point neither blocks nor reorders those behind it"
+    with scenarios {
+  set_time_limit(120s)
+  operation = each(1..=last_operation)
+  with_day(["record N1 CALL H 20"], () => {
+    (_, behind) = sim.pause_at_file_operation(
+      operation,
+      1m,
+      () => run_command("day amend N1 21"),
+      victim => {
+        started = ["amend N1 22", "amend N1 23", "cutoff"].map(command => start_waiting(command))
+        for process in started { process.signal(:stop) }
+        sim.kill(victim)
+        resume_newest_first(started)
+        started
+      },
+    )
+
+    if operation == last_operation { expect behind is none }  // So no operation was left out.
+    for process in behind else return { expect process.wait_for_exit(10s) == 0 }
+    expect output_of("notices") == "{no_notices}N1,CALL,H,23,waiting\n"
+  })
+}
+
+const last_operation = 100
 
 data ListedShare { account: Text, series: Text, notice: Text, lot: Int, contracts: Int }
 
