@@ -1,5 +1,8 @@
 # Notes
 
+## Open questions
+- **Should an `open` that has to make its folder keep later commands waiting while it checks its input?** Today it doesn't, so a `record` that starts in that time is refused, as no day is open. The queue is on the folder, and a rejected file has to leave nothing behind. If the folder is made beforehand, `open` waits in order like any other change.
+
 ## Rules that must always hold
 1. No account is assigned more contracts in a series than it was short at the start of the day.
 2. Every notice ends the day assigned in full or cancelled: never both, never partly, and never neither.
@@ -18,10 +21,11 @@
 15. Amending a notice changes no other notice.
 16. A crash during `amend` leaves the notice with its old size or its new one.
 17. Once a lot's seed is published, no notice in it changes size.
+18. A change that's waiting its turn is never overtaken by a later one.
 
 ## Other rules
 - The desk supplies each seed, and the ledger doesn't ask where it came from.
-- The cutoff is when the desk runs `cutoff`. It stops new notices, amendments, withdrawals, longs and instructions to decline. Only `expire` makes notices after it. The desk may still cancel a notice that isn't assigned.
+- The cutoff is when the desk runs `cutoff`, after any changes that are already waiting. It stops new notices, amendments, withdrawals, longs and instructions to decline. Only `expire` makes notices after it. The desk may still cancel a notice that isn't assigned.
 - Until the cutoff, a notice may be withdrawn even after its lot's seed is published, but not once it's assigned.
 - A lot takes every waiting notice, in all series. A notice that's recorded after a seed is published waits for the next lot.
 - `publish` is refused if no notice is waiting, or if the last lot isn't drawn. Those reasons come before a used seed, whose refusal names the first lot that has it. A lot has to be drawn even if all its notices were cancelled.
@@ -48,6 +52,7 @@
 - A header with extra columns is rejected by the first of them, before any row is judged. A second column with the same name counts as extra.
 - A journal that's damaged, missing or short of a change that was reported is an error. Only a torn last write, which was never reported, is dropped.
 - An earlier release refuses a day that has an amendment, with exit code 3, and one from before `longs` refuses a day that has longs. Each can still run any other day.
+- Every command but a report or `verify` waits in order, even one that turns out to be a repeat or is refused. One with a bad input exits without waiting. One that has waited 10 seconds says so on standard error.
 - A day isn't tied to anything outside its folder, so an older copy of the whole folder is a sound day.
 - The file `started` counts a day's changes, and it's an error for it to be missing or unreadable. So back up and restore a day's whole folder, while no command is running. To carry on from what's left of a journal instead, write `{"changes":1}` in that file. A day from an earlier release counts only its opening, until a command other than `verify` succeeds on it.
 - `verify` only reads. Every other command needs to write to the folder, since it may have to recover from a crash. The journal's files are private to the user who opened the day.

@@ -30,7 +30,13 @@ Build it with `stet release -o out/ledger`, and put out/ on your PATH.
 
 `amend ID CONTRACTS` changes the size of a notice that's waiting for the next lot, until the cutoff. Once its lot's seed is published, its size is fixed. CONTRACTS is the new size, and has to be at least 1, so a holder who wants none withdraws. The notice keeps its id and its place in the order of arrival. Contracts that it gives up are free at once. An increase is refused if it's more than the series' remaining short interest or, once longs are loaded, than the holder has unexercised. From then on, recording the notice again is a repeat only with its new size. An earlier release can't open a day once it has an amendment.
 
-After a crash, run the interrupted command again: one that was already saved changes nothing and prints the same, though `record-all` may give another reason for a refusal, `expire` shows its notices as they now stand, and `publish` is refused once its lot is drawn, since a day can't use a seed twice. Commands that run at the same time take turns.
+After a crash, run the interrupted command again: one that was already saved changes nothing and prints the same, though `record-all` may give another reason for a refusal, `expire` shows its notices as they now stand, and `publish` is refused once its lot is drawn, since a day can't use a seed twice.
+
+Commands that run at the same time take turns, and those that change a day take effect in the order in which they began to wait. A command begins to wait once it has read its input, so a slow pipe holds up nobody, and killing one neither blocks nor reorders the others. The order has limits:
+- None is promised for reports, for `verify` or for an earlier release, though they all still take turns.
+- If the day's folder doesn't exist, `open` begins to wait only once it has checked its input and made the folder. A command that comes before then is refused.
+- A command that's suspended, as by Ctrl-Z, keeps its place, and holds up those behind it.
+- It's kept by locks on the day's folder, which have been tried only on Linux and a local disk.
 
 An input to `open`, `longs`, `record-all` or `expire` has to end with a line break, LF or CRLF. Otherwise it may be cut off, and is rejected whole. A file that's cut between two rows can't be noticed, so compare `series`, `holders` or the receipts with what was sent.
 
@@ -142,6 +148,7 @@ Here a notice is *pending* until it's assigned or cancelled, even while `notices
 **Also only tested:**
 - That a draw is fair, follows "The lot" to the last ticket, and comes out the same from the same seed and journal. (The compiler does keep the rules from files, clocks and outside randomness.)
 - That kills, power failures and failing disks lose nothing that was reported and leave no command half done. So `amend` leaves the old size or the new one, and `expire` all of its notices or none.
+- That changes take effect in the order in which they began to wait, even if some are killed.
 - That a journal that's damaged, cut short or missing is an error.
 - That earlier releases' journals still open, even with one seed on several lots or an amendment in a published lot.
 - That an input that's cut off inside a row, or has an extra column, changes nothing.

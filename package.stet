@@ -3,7 +3,7 @@ stet 55 sha384:26ddffcae810c9e652173bd82c143449b901fbec22662ef3d37be99e9c436ea6b
 // The assignment rules. They're granted nothing, so no file, clock or chance can affect a draw.
 folder src/rules restricted
 
-// The journal. It can import the rules, but not the command.
+// The journal and its queue. It can import the rules, but not the command.
 folder src/store trusted
 
 // All that this program may access. If its code needs more, stet check says what to add.

@@ -7,6 +7,7 @@ import rules/day { Event }
 import rules/lot
 import rules/terms { Contracts, Held, Name, Notice, Refusal }
 import store/journal
+import store/queue { Place }
 import ./inputs
 import ./reports { Filter, Receipt }
 
@@ -44,38 +45,41 @@ data Outcome { output: Text, exit_code: u8 = 0 }
 fn run(folder: Path, command: Command) -> Outcome {
   output = match command {
     :open(file) => {
-      positions = inputs.parse_positions(inputs.read_text(file.path()))
-      day = journal.create(folder, (edit change) => change.apply(:open(positions)))
+      (place, positions) = read_and_join(folder, file.path(), inputs.parse_positions)
+      day = journal.create(place, (edit change) => change.apply(:open(positions)))
       "opened the day with {day.books.size} series\n"
     }
     :longs(file) => {
-      longs = inputs.parse_longs(inputs.read_text(file.path()))
+      (place, longs) = read_and_join(folder, file.path(), inputs.parse_longs)
       confirmation = "loaded long positions in {longs.size} series"
-      submit(folder, :load_longs(longs), confirmation)
+      submit(place, :load_longs(longs), confirmation)
     }
     :record(id, series, holder, contracts) =>
-      submit(folder, :record(Notice { id, series, holder, contracts }), "recorded {id}")
-    :record_all(file) =>
-      return record_all(folder, inputs.parse_notices(inputs.read_text(file.path())))
-    :amend(id, contracts) => submit(folder, :amend(id, contracts), "amended {id} to {contracts}")
+      submit(queue.join(folder), :record(Notice { id, series, holder, contracts }), "recorded {id}")
+    :record_all(file) => {
+      (place, notices) = read_and_join(folder, file.path(), inputs.parse_notices)
+      return record_all(place, notices)
+    }
+    :amend(id, contracts) =>
+      submit(queue.join(folder), :amend(id, contracts), "amended {id} to {contracts}")
     :decline(series, holder, contracts) => {
       confirmation = "{holder} declines {contracts} in {series}"
-      submit(folder, :decline(series, holder, contracts), confirmation)
+      submit(queue.join(folder), :decline(series, holder, contracts), confirmation)
     }
-    :withdraw(id) => submit(folder, :cancel(id, :holder), "cancelled {id}")
-    :cancel(id) => submit(folder, :cancel(id, :desk), "cancelled {id}")
+    :withdraw(id) => submit(queue.join(folder), :cancel(id, :holder), "cancelled {id}")
+    :cancel(id) => submit(queue.join(folder), :cancel(id, :desk), "cancelled {id}")
     :publish(seed) => {
-      day = journal.update(folder, (edit change) => change.apply(:publish(seed)))
+      day = journal.update(queue.join(folder), (edit change) => change.apply(:publish(seed)))
       "published lot {day.seeds.size} with seed {seed}\n"
     }
-    :draw(number) => draw(folder, number)
-    :cutoff => submit(folder, :cut_off, "the cutoff has passed")
+    :draw(number) => draw(queue.join(folder), number)
+    :cutoff => submit(queue.join(folder), :cut_off, "the cutoff has passed")
     :expire(file) => {
-      quotes = inputs.parse_quotes(inputs.read_text(file.path()))
-      day = journal.update(folder, (edit change) => change.apply(:expire(quotes)))
+      (place, quotes) = read_and_join(folder, file.path(), inputs.parse_quotes)
+      day = journal.update(place, (edit change) => change.apply(:expire(quotes)))
       reports.automatic_notices(day)
     }
-    :close => submit(folder, :close, "the day is closed")
+    :close => submit(queue.join(folder), :close, "the day is closed")
     :verify => return verify(folder)
     :status => reports.status(journal.load(folder))
     :assignments(filter) => reports.assignments(journal.load(folder), filter)
@@ -87,16 +91,28 @@ fn run(folder: Path, command: Command) -> Outcome {
   Outcome { output }
 }
 
-fn submit(folder: Path, event: Event, confirmation: Str) -> Text {
-  _ = journal.update(folder, (edit change) => change.apply(event))
+// A command joins the queue once it has read its input, so that a slow pipe holds up nobody, but
+// before it parses that, so that a large file isn't overtaken.
+fn read_and_join<T: Owned>(
+  folder: Path,
+  file: Path?,
+  parse: fn(Str) -> T fails inputs.BadInput,
+) -> (Place, T) {
+  text = inputs.read_text(file)
+  place = queue.join(folder)
+  (place, parse(text))
+}
+
+fn submit(take place: Place, event: Event, confirmation: Str) -> Text {
+  _ = journal.update(place, (edit change) => change.apply(event))
   "{confirmation}\n"
 }
 
 // Each notice is judged in turn, as `record` would judge it, and those that pass are saved
 // together.
-fn record_all(folder: Path, notices: [Notice]) -> Outcome {
+fn record_all(take place: Place, notices: [Notice]) -> Outcome {
   var receipts = List<Receipt>()
-  _ = journal.update(folder, (edit change) => {
+  _ = journal.update(place, (edit change) => {
     for notice in notices {
       var receipt = Receipt { id: notice.id }
       change.apply(:record(notice)) catch refusal { receipt.refusal = refusal }
@@ -112,8 +128,8 @@ fn record_all(folder: Path, notices: [Notice]) -> Outcome {
 }
 
 // A lot is named by its number, so that running this again prints the same lot and draws no other.
-fn draw(folder: Path, number: Int) -> Text {
-  day = journal.update(folder, (edit change) => {
+fn draw(take place: Place, number: Int) -> Text {
+  day = journal.update(place, (edit change) => {
     if not 1 <= number <= change.day.seeds.size { fail Refusal.no_lot }
     if change.day.is_drawn(number) { return }
     for event in lot.draw(change.day) {

@@ -887,7 +887,7 @@ test "a holder who knows the seed can't steer the draw" with scenarios {
 
 // Another program, which ignores the seed and gives all of N1 to one account.
 fn rig_the_lot(_name: Str) -> u8 {
-  _ = journal.update("day", (edit change) => {
+  _ = journal.update(queue.join("day"), (edit change) => {
     change.apply(:assign("N1", Map.of_pairs([("B", 20)])))
     change.apply(:end_lot)
   }) catch _ {

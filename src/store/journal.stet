@@ -10,6 +10,7 @@ import rules/day { Day, Event }
 import rules/rulebook
 import rules/terms { Name, Refusal }
 import server/wal
+import ./queue { Place }
 
 const log_name = "journal"
 
@@ -80,11 +81,12 @@ pub fn Change.apply(edit self, take event: Event) fails Refusal {
 }
 
 // Like `update`, but makes the folder and the journal if they're missing.
-pub fn create<E>(folder: Path, work: fn(edit Change) fails E) -> Day {
+pub fn create<E>(take place: Place, work: fn(edit Change) fails E) -> Day {
   claim before wal.open_blocking(_, _, _) { io.lock returned _ }
 
+  folder = place.folder
   io.make_folders(folder)
-  _lock = io.lock("{folder}/")
+  _lock = place.wait_for_turn()
   counted = read_marker(folder)
   if counted == 0 { save_marker(folder, 0) }
   replay_and_append(folder, counted, work)
@@ -92,11 +94,13 @@ pub fn create<E>(folder: Path, work: fn(edit Change) fails E) -> Day {
 
 // Replays the day and lets `work` change it. Once this returns, everything in the resulting day is
 // on disk, so it's safe to report. If `work` fails, nothing is saved. Other runs wait their turn.
-pub fn update<E>(folder: Path, work: fn(edit Change) fails E) -> Day {
+pub fn update<E>(take place: Place, work: fn(edit Change) fails E) -> Day {
   claim before wal.open_blocking(_, _, _) { io.lock returned _ }
 
-  check_exists(folder)
-  _lock = io.lock("{folder}/")
+  // An empty folder isn't refused yet, since the day's opening may be ahead in the queue.
+  if not place.found_folder() { fail Refusal.not_open }
+  folder = place.folder
+  _lock = place.wait_for_turn()
   counted = read_marker(folder)
   check_started(folder, counted)
   replay_and_append(folder, counted, work)
@@ -105,9 +109,14 @@ pub fn update<E>(folder: Path, work: fn(edit Change) fails E) -> Day {
 // This opens the log as a writer does, which syncs any record that a killed run left unsynced.
 // Otherwise a report could show an assignment that a power failure then takes back.
 pub fn load(folder: Path) -> Day fails error.Error | io.Error | Refusal {
+  claim before wal.open_blocking(_, _, _) { io.lock returned _ }
   claim if succeeds { replay_and_append returned _ }
 
-  update(folder, (edit _change) => {})
+  check_exists(folder)
+  _lock = io.lock("{folder}/")
+  counted = read_marker(folder)
+  check_started(folder, counted)
+  replay_and_append(folder, counted, (edit _change) => {})
 }
 
 // Replays the day without writing anything, and shows `inspect` each change and the day before it.

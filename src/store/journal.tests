@@ -4,7 +4,7 @@ import rules/terms { Contracts, Name, Notice }
 with Fs, Disk, FileInfo, FileControl = FakeDisk.new()
 
 fn open_day() {
-  _ = create("day", (edit change) => {
+  _ = create(queue.join("day"), (edit change) => {
     change.apply(:open(Map.of_pairs([("S", Map.of_pairs([("A", 5)]))])))
   })
 }
@@ -15,7 +15,7 @@ fn notice(id: Name, contracts: Contracts) -> Event {
 
 test "a change survives a power failure, and replays as the same day" {
   open_day()
-  changed = update("day", (edit change) => {
+  changed = update(queue.join("day"), (edit change) => {
     change.apply(notice("N1", 2))
     change.apply(:publish("seed"))
   })
@@ -26,7 +26,7 @@ test "a change survives a power failure, and replays as the same day" {
 
 test "a change that fails saves none of its events" {
   open_day()
-  expect update("day", (edit change) => {
+  expect update(queue.join("day"), (edit change) => {
     change.apply(notice("N1", 2))
     change.apply(notice("N2", 4))
   }) fails Refusal.exceeds_remaining(3)
@@ -46,7 +46,7 @@ test "damage to the latest change is an error, and doesn't undo it" {
     append_raw(bytes.encode(Record { events: [notice("N1", 2)] }))
   }
 
-  _ = update("day", (edit change) => change.apply(notice("N1", 2)))
+  _ = update(queue.join("day"), (edit change) => change.apply(notice("N1", 2)))
   edit file = Fs.files["day/journal.0"]
   at = file.find_bytes("the holder") else panic("the notice was saved")
   file[at] = 'T'
@@ -88,7 +88,7 @@ test "an older day whose log was emptied can't be opened afresh" {
 test "opening a day again doesn't forget how many changes it has had" {
   open_day()
   older = copy Fs.files["day/journal.0"]
-  _ = update("day", (edit change) => change.apply(notice("N1", 2)))
+  _ = update(queue.join("day"), (edit change) => change.apply(notice("N1", 2)))
   open_day()
 
   Fs.files["day/journal.0"] = older
@@ -97,12 +97,12 @@ test "opening a day again doesn't forget how many changes it has had" {
 
 test "a report, a repeat or a refusal adds nothing to the journal" {
   open_day()
-  _ = update("day", (edit change) => change.apply(notice("N1", 2)))
+  _ = update(queue.join("day"), (edit change) => change.apply(notice("N1", 2)))
   saved = count_records()
 
   _ = load("day")
-  _ = update("day", (edit change) => change.apply(notice("N1", 2)))
-  _ = update("day", (edit change) => {
+  _ = update(queue.join("day"), (edit change) => change.apply(notice("N1", 2)))
+  _ = update(queue.join("day"), (edit change) => {
     change.apply(notice("N2", 4)) catch _ {}
   })
 
@@ -111,7 +111,7 @@ test "a report, a repeat or a refusal adds nothing to the journal" {
 }
 
 test "a day that a crash left unopened can't be shown or audited, but can be opened" {
-  expect create("day", (edit _change) => {}) fails Refusal.not_open
+  expect create(queue.join("day"), (edit _change) => {}) fails Refusal.not_open
   expect load("day") fails Refusal.not_open
   expect audit("day", (_, _) => {}) fails Refusal.not_open
   open_day()

@@ -1,0 +1,85 @@
+// Serves the commands that change a day in the order in which they began to wait. The folder's lock
+// alone keeps them apart, but goes to whichever waiter happens to try next.
+//
+// Each waiter has a number above all that were in use when it came, and shows it by a shared lock
+// on that byte of the open folder. Such locks are apart from the folder's own, write nothing, and
+// end with their process, so a command that's killed leaves only a gap.
+pub module
+
+import io
+import system { Disk }
+import tasks
+
+const number_limit = 1 << 61  // the most bytes that can be tested for a lock
+
+type Number = Int where 0 <= it <= number_limit
+
+// A command's place in the queue, which it leaves if this is dropped.
+pub unique type Place { pub readonly folder: Path, ticket: Ticket? }
+
+type Ticket { folder: io.File, number: Number }
+
+// This never waits, so a command that's slow or stopped can't keep another from joining.
+pub fn join(folder: Path) -> Place {
+  ticket = take_ticket(folder) catch io.Error { reason: :missing | :not_folder, .. } {
+    return Place { folder, ticket: none }
+  }
+
+  Place { folder, ticket }
+}
+
+// A folder that didn't exist had no queue. Such a place joins at the back once it waits.
+pub fn Place.found_folder(self) -> Bool { @ticket is not none }
+
+// Returns the folder's lock, once every earlier command has had it or has gone.
+pub fn Place.wait_for_turn(take self) -> io.Lock {
+  claim before io.lock(_, _, _) { last Ticket.is_first returned true }
+
+  Place { folder, ticket: early } = take self
+  ticket = take early else take_ticket(folder)
+  began = Clock.monotonic()
+  var has_said_so = false
+  while not ticket.is_first() {
+    if not has_said_so and Clock.monotonic() - began >= 10s {
+      Log.line("waiting for earlier commands on {folder}")
+      has_said_so = true
+    }
+
+    if tasks.sleep(10ms) is not :woke { fail io.error(folder, :canceled) }
+  }
+
+  // The ticket is kept until this returns, or the next command could get the lock first.
+  io.lock("{folder}/")
+}
+
+// Two commands that join at the same moment may get one number, and then go in either order.
+fn take_ticket(path: Path) -> Ticket {
+  folder = io.open("{path}/")
+  number = number_after_all(folder)
+  if Disk.lock(folder.handle, number, 1, :shared) is :failed(reason) { fail folder.error(reason) }
+  Ticket { folder, number }
+}
+
+fn Ticket.is_first(self) -> Bool { not has_waiter(@folder, 0, @number) }
+
+// Waiters may come and go during this search, but none that stays has a number from `high` on.
+fn number_after_all(folder: io.File) -> Number {
+  if not has_waiter(folder, 0, number_limit) { return 0 }
+  var low: Number = 1, high: Number = number_limit
+  while low < high {
+    middle = (low + high) / 2
+    if has_waiter(folder, middle, number_limit) { low = middle + 1 } else { high = middle }
+  }
+
+  high
+}
+
+// Whether another command has a number in `from..to`.
+fn has_waiter(folder: io.File, from: Number, to: Number) -> Bool {
+  if from >= to { return false }
+  match Disk.is_locked(folder.handle, from, to - from) {
+    :locked => true
+    :unlocked => false
+    :failed(reason) => fail folder.error(reason)
+  }
+}
