@@ -45,7 +45,7 @@ pub fn Place.wait_for_turn(take self) -> io.Lock {
       has_said_so = true
     }
 
-    if tasks.sleep(10ms) is not :woke { fail io.error(folder, :canceled) }
+    if tasks.sleep(ticket.pause()) is not :woke { fail io.error(folder, :canceled) }
   }
 
   // The ticket is kept until this returns, or the next command could get the lock first.
@@ -61,6 +61,12 @@ fn take_ticket(path: Path) -> Ticket {
 }
 
 fn Ticket.is_first(self) -> Bool { not has_waiter(@folder, 0, @number) }
+
+// Those that are far back look less often, or a long queue would leave no processor for its work.
+fn Ticket.pause(self) -> Duration {
+  is_far_back = @number > 50 and has_waiter(@folder, 0, @number - 50)
+  if is_far_back { 250ms } else { 10ms }
+}
 
 // Waiters may come and go during this search, but none that stays has a number from `high` on.
 fn number_after_all(folder: io.File) -> Number {
