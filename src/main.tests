@@ -338,6 +338,23 @@ test "assignments are sorted and filtered by exact names, which are printed as g
   })
 }
 
+test "an option that's given twice is rejected, even with the same value" with scenarios {
+  (options, name) = each(
+    ("--account A --account F", "--account"),
+    ("--account A --account A", "--account"),
+    ("--account=A --lot 1 --account Z", "--account"),
+    ("--lot 2 --lot 1", "--lot"),
+    ("--lot 1 --account A --lot=1", "--lot"),
+  )
+  with_files(() => {
+    expect run_command("day open -", input: seed0_positions).exit_code == 0
+    for command in ["record N1 S H 50", "publish seed0", "draw 1"] { _ = output_of(command) }
+    expect_bad_input("assignments {options}", "", "{name} was given twice")
+    expect output_of("assignments --lot 1 --account F")
+      == "account,series,notice,lot,contracts\nF,S,N1,1,4\n"
+  })
+}
+
 const unknown_account = "the account isn't among the day's positions"
 
 test "a mistyped account, or a lot that isn't drawn, has no list" with scenarios {
