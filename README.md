@@ -26,7 +26,7 @@ Build it with `stet release -o out/ledger`, and put out/ on your PATH.
     A,XYZ-C50,N1,1,18
     B,XYZ-C50,N1,1,12
 
-`status`, `notices`, `series`, `holders` and `assignments [--account NAME] [--lot N]` show the day, `cancel ID` is the desk's own cancellation, and `--help` lists them all. `assignments` refuses an account that's in none of the day's positions, and a lot that isn't published or isn't drawn, so a header alone means that nothing has been assigned so far.
+`status`, `notices`, `series`, `holders` and `assignments [--account NAME] [--lot N]` show the day, `cancel ID` is the desk's own cancellation, and `--help` lists them all. `assignments` refuses an account that's in none of the day's positions, and a lot that isn't published or isn't drawn, so a header alone means that nothing has been assigned so far. Each of its options can be given only once.
 
 `amend ID CONTRACTS` changes the size of a notice that's waiting for the next lot, until the cutoff. Once its lot's seed is published, its size is fixed. CONTRACTS is the new size, and has to be at least 1, so a holder who wants none withdraws. The notice keeps its id and its place in the order of arrival. Contracts that it gives up are free at once. An increase is refused if it's more than the series' remaining short interest or, once longs are loaded, than the holder has unexercised. From then on, recording the notice again is a repeat only with its new size. An earlier release can't open a day once it has an amendment.
 

@@ -174,7 +174,7 @@ fn main() -> u8 {
     }
   }
 
-  ledger = cli.read<Ledger>("ledger") catch e { return cli.report(e) }
+  ledger = cli.read<Ledger>("ledger", reject_repeats: true) catch e { return cli.report(e) }
   outcome = run(ledger.folder.path(), ledger.command) catch e {
     return match e {
       Refusal(refusal) => stop(exit_refused, "refused: {reports.explain(refusal)}")
