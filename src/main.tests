@@ -1206,6 +1206,19 @@ test "a journal that has lost a reported draw stops every command with 3" with s
   })
 }
 
+test "a look at a journal that has lost its end leaves what remains of the last batch"
+    with scenarios {
+  with_day(["record-all notices.csv"], () => {
+    saved = read_file_bytes("day/journal.0") else panic("the day has a journal")
+    second_at = saved.find_bytes("M2") else panic("the notices were saved")
+    write_file("day/journal.0", saved[..second_at])
+
+    ran = run_command("day status")
+    expect (ran.exit_code, ran.stdout) == (3, "")
+    expect read_file_bytes("day/journal.0") == saved[..second_at]
+  })
+}
+
 test "a copy that stopped before its last file doesn't pass for a whole day, or for none"
     with scenarios {
   command = each("status", "verify", "open positions.csv", "withdraw N1")
