@@ -1945,7 +1945,7 @@ table DayFile.path(self) -> Str {
 }
 
 // What a bad disk or a bad copy may do to a file. A place is in 256ths of what's been written.
-type Harm = remove | cut(at: u8) | zero(from: u8) | put_back_older
+type Harm = remove | cut(at: u8) | zero(from: u8) | garble(at: u8) | put_back_older
 
 fn harm_file(path: Str, harm: Harm, older: [u8]) {
   saved = read_file_bytes(path) else return
@@ -1957,12 +1957,46 @@ fn harm_file(path: Str, harm: Harm, older: [u8]) {
       kept = saved[..written * from / 256]
       write_file(path, kept + List.filled(saved.size - kept.size, u8(0)))
     }
+    :garble(at) => {
+      var garbled = copy saved
+      if edit garbled.get(written * at / 256) is some(byte) { byte = ~byte }
+      write_file(path, garbled)
+    }
     :put_back_older => write_file(path, older)
   }
 }
 
 fn day_files() -> List<List<u8>> {
   DayFile.all.map(file => read_file_bytes(file.path()) else panic("a day has all its files"))
+}
+
+// All the files in the day's folder, by name.
+fn folder_contents() -> Map<Text, List<u8>> {
+  main_host().edit_disk(disk => disk.files.filter((path, _) => path.starts_with("day/")))
+}
+
+test "whatever its files lose, a command that finds the damage leaves them as they were" (
+  steps: List<Step>,
+  harms: List<(DayFile, Harm)>,
+  late_steps: List<Step>,
+) with scenarios {
+  rows = model_shorts.map(((series, account, short)) => "{series},{account},{short}\n")
+  shorts = "series,account,contracts\n{rows.join("")}"
+  with_files(() => {
+    expect run_command("day open -", input: shorts).exit_code == 0
+    older = day_files()
+    var model = Model {}
+    for step in steps { play(edit model, step) }
+    for (file, harm) in harms.first_items(3) { harm_file(file.path(), harm, older[Int(file)]) }
+
+    changes = late_steps.filter_map(step => command_for(model, step))
+    for (command, input) in changes + [("status", ""), ("open -", shorts), ("verify", "")] {
+      found = folder_contents()
+      if run_command("day {command}", input: input).exit_code == 3 {
+        expect folder_contents() == found
+      }
+    }
+  })
 }
 
 test "whatever its files lose, a day answers as it did before, or exits with 3" (

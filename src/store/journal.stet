@@ -193,6 +193,9 @@ fn replay_and_append<E>(folder: Path, counted: Size, work: fn(edit Change) fails
   claim if succeeds { check_complete returned _ and io.save never failed }
   claim before wal.BlockingLog.append(_, _) { check_complete returned _ }
 
+  // Opening the log for writing erases a broken end, so it first has to be found whole.
+  claim before wal.open_blocking(_, _, _) { check_complete returned _ }
+
   // A checkpoint would replace the audit trail.
   claim wal.BlockingLog.checkpoint_if_due never called
 
