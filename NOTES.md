@@ -22,6 +22,7 @@
 16. A crash during `amend` leaves the notice with its old size or its new one.
 17. Once a lot's seed is published, no notice in it changes size.
 18. A change that's waiting its turn is never overtaken by a later one.
+19. A damaged journal is left as it was found.
 
 ## Other rules
 - The desk supplies each seed, and the ledger doesn't ask where it came from.

@@ -46,7 +46,7 @@ Its header has to have just the command's own columns, in any order. **Remove an
 |-|-|
 | 1 | Refused. For `record-all`, at least one notice was, and the rest are recorded |
 | 2 | A bad argument or input file. Nothing changed |
-| 3 | The journal or the output failed. The change may have been saved, so run it again. If the journal is damaged or incomplete, restore the day's whole folder first |
+| 3 | The journal or the output failed. The change may have been saved, so run it again. If the journal is damaged or short of a reported change, it's left byte for byte as it was found, and the day's whole folder has to be restored first |
 | 4 | `verify` found a lot that doesn't match its seed |
 
 **Restoring an older copy of a day's folder takes back all that came after it,** including notices and assignments that were reported. Nothing outside the folder records the day, so the ledger can't warn of it.
@@ -140,6 +140,7 @@ Here a notice is *pending* until it's assigned or cancelled, even while `notices
 - An assignment list is refused exactly when it's for an account that's in none of the day's positions, or a lot that isn't drawn.
 - The exit code is 3 if the work was done but its output was lost.
 - The code that saves a change never succeeds after failing to add to the journal or to save the count of changes. That the command then exits with 3 is only tested.
+- The journal isn't opened for writing until its changes have been checked against the folder's count of them.
 - A lock is taken before the journal is opened. That it's held, and keeps other commands out, is only tested.
 - `verify` does nothing to files but read and lock them.
 
@@ -149,7 +150,7 @@ Here a notice is *pending* until it's assigned or cancelled, even while `notices
 - That a draw is fair, follows "The lot" to the last ticket, and comes out the same from the same seed and journal. (The compiler does keep the rules from files, clocks and outside randomness.)
 - That kills, power failures and failing disks lose nothing that was reported and leave no command half done. So `amend` leaves the old size or the new one, and `expire` all of its notices or none.
 - That changes take effect in the order in which they began to wait, even if some are killed.
-- That a journal that's damaged, cut short or missing is an error.
+- That a journal that's damaged, cut short or missing is an error, and is left as it was found.
 - That earlier releases' journals still open, even with one seed on several lots or an amendment in a published lot.
 - That an input that's cut off inside a row, or has an extra column, changes nothing.
 - The names and the order of automatic notices.

@@ -1198,7 +1198,7 @@ test "a journal that has lost a reported draw stops every command with 3" with s
       :emptied => for file in ["day/journal.0", "day/journal.1"] { write_file(file, "") }
     }
 
-    // The first run tidies the log's broken end away, which mustn't make it pass for whole.
+    // The first run mustn't make it pass for whole.
     for _ in 0..2 {
       ran = run_command("day {command}")
       expect ran.exit_code == 3 and ran.stdout == ""
@@ -1212,10 +1212,12 @@ test "a look at a journal that has lost its end leaves what remains of the last 
     saved = read_file_bytes("day/journal.0") else panic("the day has a journal")
     second_at = saved.find_bytes("M2") else panic("the notices were saved")
     write_file("day/journal.0", saved[..second_at])
+    if each(false, true) { remove_file("day/journal.1") }
 
+    found = folder_contents()
     ran = run_command("day status")
     expect (ran.exit_code, ran.stdout) == (3, "")
-    expect read_file_bytes("day/journal.0") == saved[..second_at]
+    expect folder_contents() == found
   })
 }
 
@@ -1883,7 +1885,7 @@ test "a change that's killed at any point neither blocks nor reorders those behi
   })
 }
 
-const last_operation = 100
+const last_operation = 150
 
 data ListedShare { account: Text, series: Text, notice: Text, lot: Int, contracts: Int }
 

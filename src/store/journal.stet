@@ -204,11 +204,23 @@ fn replay_and_append<E>(folder: Path, counted: Size, work: fn(edit Change) fails
   }
 
   var history = History {}, is_sealed = true
-  var log = wal.open_blocking(folder, log_name, record => {
+  read_log(folder, record => {
     history.replay(record, (_, events) => is_sealed = events.is_empty())
   })
 
   check_complete(history.changes, counted)
+
+  // Replaying is most of a command's time, so this pass only counts the records.
+  var records = 0
+  var log = wal.open_blocking(folder, log_name, _ => {
+    records += 1
+    true
+  })
+
+  if records != history.records {
+    fail error.other("the journal changed while it was being read")
+  }
+
   if not log.repair() {
     fail error.other("the disk has no room to recover the journal")
   }
@@ -231,13 +243,32 @@ fn replay_and_append<E>(folder: Path, counted: Size, work: fn(edit Change) fails
   take change.day
 }
 
-// The day as far as it's been replayed, and how many changes made it.
-type History { day: Day = Day.new(), changes: Size = 0 }
+// Reads the records that opening the log would find, and leaves its files as they were. One of the
+// two is a spare, which opening does without but `wal.read` doesn't, so an empty file stands in.
+fn read_log(folder: Path, replay: fn([u8]) -> Bool) {
+  if not has_log(folder) { return }
+  lost = [0, 1].first_where(number => not io.exists("{folder}/{log_name}.{number}"))
+  some(number) = lost else return wal.read(folder, log_name, replay)
+
+  stand_in: Path = "{folder}/{log_name}.{number}"
+  io.save_new_private(stand_in, [])
+  wal.read(folder, log_name, replay) catch e {
+    io.remove(stand_in)
+    fail e
+  }
+
+  io.remove(stand_in)
+}
+
+// The day as far as it's been replayed, and how many records made it. Those that aren't empty are
+// changes.
+type History { day: Day = Day.new(), records: Size = 0, changes: Size = 0 }
 
 // The rules check each event again, so a journal that breaks them can't be opened.
 fn History.replay(edit self, saved: [u8], inspect: fn(Day, [Event])) -> Bool {
   record = bytes.try_decode<Record>(saved) else return false
   inspect(@day, record.events)
+  @records += 1
   if not record.events.is_empty() { @changes += 1 }
   for event in take record.events {
     @day.apply(event) catch _ { return false }

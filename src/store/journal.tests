@@ -53,6 +53,17 @@ test "damage to the latest change is an error, and doesn't undo it" {
   expect load("day") fails error.Error { cause: :damaged, .. }
 }
 
+test "a torn write that was never reported is dropped, and the day goes on" {
+  open_day()
+  append_raw(bytes.encode(Record { events: [notice("N1", 2)] }))
+  edit file = Fs.files["day/journal.0"]
+  file.truncate(file.find_bytes("the holder") else panic("the notice was saved"))
+
+  expect load("day").entries.is_empty()
+  _ = update(queue.join("day"), (edit change) => change.apply(notice("N2", 5)))
+  expect load("day").entries.keys() == ["N2"]
+}
+
 test "a change that's only been shown in a report is sealed too" {
   open_day()
   append_raw(bytes.encode(Record { events: [notice("N1", 2)] }))
