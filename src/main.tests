@@ -1370,6 +1370,19 @@ test "a notice or an amendment isn't overtaken by a command that came two second
   })
 }
 
+test "a bad input doesn't wait its turn, and a long wait is explained" with scenarios {
+  scenarios.run(main, autostart: false, other_programs: hold_the_day, () => {
+    expect run_command("day open -", input: seed0_positions).exit_code == 0
+    while_held(() => {
+      _ = start_waiting("record N1 S H 1")
+      expect_bad_input("record-all -", "notice,series,holder,contracts,\n", "no name")
+      second = start_waiting("cutoff")
+      scenarios.wait(11s)
+      expect second.stderr() == "waiting for earlier commands on day\n"
+    })
+  })
+}
+
 // Few ids and small sizes, so that steps often name the same notice, and series run out.
 type Id = Int where 0 <= it <= 5
 type Amount = Int where 1 <= it <= 4
