@@ -52,7 +52,7 @@
 - One malformed row rejects a whole file, and so does a missing header, even in an empty file. A notices file may have a header and no rows.
 - A header with extra columns is rejected by the first of them, before any row is judged. A second column with the same name counts as extra.
 - A journal that's damaged, missing or short of a change that was reported is an error. Only a torn last write, which was never reported, is dropped.
-- An earlier release refuses a day that has an amendment, with exit code 3, and one from before `longs` refuses a day that has longs. Each can still run any other day.
+- A release from before `amend` refuses a day that has an amendment, with exit code 3, and one from before `longs` refuses a day that has longs. Each can still run any other day.
 - Every command but a report or `verify` waits in order, even one that turns out to be a repeat or is refused. One with a bad input exits without waiting. One that has waited 10 seconds says so on standard error.
 - A day isn't tied to anything outside its folder, so an older copy of the whole folder is a sound day.
 - The file `started` counts a day's changes, and it's an error for it to be missing or unreadable. So back up and restore a day's whole folder, while no command is running. To carry on from what's left of a journal instead, write `{"changes":1}` in that file. A day from an earlier release counts only its opening, until a command other than `verify` succeeds on it.

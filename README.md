@@ -28,7 +28,7 @@ Build it with `stet release -o out/ledger`, and put out/ on your PATH.
 
 `status`, `notices`, `series`, `holders` and `assignments [--account NAME] [--lot N]` show the day, `cancel ID` is the desk's own cancellation, and `--help` lists them all. `assignments` refuses an account that's in none of the day's positions, and a lot that isn't published or isn't drawn, so a header alone means that nothing has been assigned so far. Each of its options can be given only once.
 
-`amend ID CONTRACTS` changes the size of a notice that's waiting for the next lot, until the cutoff. Once its lot's seed is published, its size is fixed. CONTRACTS is the new size, and has to be at least 1, so a holder who wants none withdraws. The notice keeps its id and its place in the order of arrival. Contracts that it gives up are free at once. An increase is refused if it's more than the series' remaining short interest or, once longs are loaded, than the holder has unexercised. From then on, recording the notice again is a repeat only with its new size. An earlier release can't open a day once it has an amendment.
+`amend ID CONTRACTS` changes the size of a notice that's waiting for the next lot, until the cutoff. Once its lot's seed is published, its size is fixed. CONTRACTS is the new size, and has to be at least 1, so a holder who wants none withdraws. The notice keeps its id and its place in the order of arrival. Contracts that it gives up are free at once. An increase is refused if it's more than the series' remaining short interest or, once longs are loaded, than the holder has unexercised. From then on, recording the notice again is a repeat only with its new size. A release from before `amend` can't open a day once it has an amendment.
 
 After a crash, run the interrupted command again: one that was already saved changes nothing and prints the same, though `record-all` may give another reason for a refusal, `expire` shows its notices as they now stand, and `publish` is refused once its lot is drawn, since a day can't use a seed twice.
 
@@ -140,7 +140,7 @@ Here a notice is *pending* until it's assigned or cancelled, even while `notices
 - An assignment list is refused exactly when it's for an account that's in none of the day's positions, or a lot that isn't drawn.
 - The exit code is 3 if the work was done but its output was lost.
 - The code that saves a change never succeeds after failing to add to the journal or to save the count of changes. That the command then exits with 3 is only tested.
-- The journal isn't opened for writing until its changes have been checked against the folder's count of them.
+- The journal isn't opened for writing until the check for lost changes has passed. That this check finds every loss is only tested.
 - A lock is taken before the journal is opened. That it's held, and keeps other commands out, is only tested.
 - `verify` does nothing to files but read and lock them.
 

@@ -82,6 +82,7 @@ pub fn Change.apply(edit self, take event: Event) fails Refusal {
 
 // Like `update`, but makes the folder and the journal if they're missing.
 pub fn create<E>(take place: Place, work: fn(edit Change) fails E) -> Day {
+  claim before wal.read(_, _, _) { io.lock returned _ }
   claim before wal.open_blocking(_, _, _) { io.lock returned _ }
 
   folder = place.folder
@@ -95,6 +96,7 @@ pub fn create<E>(take place: Place, work: fn(edit Change) fails E) -> Day {
 // Replays the day and lets `work` change it. Once this returns, everything in the resulting day is
 // on disk, so it's safe to report. If `work` fails, nothing is saved. Other runs wait their turn.
 pub fn update<E>(take place: Place, work: fn(edit Change) fails E) -> Day {
+  claim before wal.read(_, _, _) { io.lock returned _ }
   claim before wal.open_blocking(_, _, _) { io.lock returned _ }
 
   // An empty folder isn't refused yet, since the day's opening may be ahead in the queue.
@@ -109,6 +111,7 @@ pub fn update<E>(take place: Place, work: fn(edit Change) fails E) -> Day {
 // This opens the log as a writer does, which syncs any record that a killed run left unsynced.
 // Otherwise a report could show an assignment that a power failure then takes back.
 pub fn load(folder: Path) -> Day fails error.Error | io.Error | Refusal {
+  claim before wal.read(_, _, _) { io.lock returned _ }
   claim before wal.open_blocking(_, _, _) { io.lock returned _ }
   claim if succeeds { replay_and_append returned _ }
 
