@@ -36,11 +36,21 @@ fn with_files(scene: fn()) {
 fn with_day(commands: [Str], scene: fn()) {
   with_files(() => {
     expect run_command("day open positions.csv").stdout == "opened the day with 2 series\n"
-    for command in commands { _ = output_of(command) }
+    run_all(commands)
     scene()
   })
 }
 
+// Opens the day with these positions, in place of those in positions.csv.
+fn open_day(shorts: Str) {
+  expect run_command("day open -", input: shorts).exit_code == 0
+}
+
+fn run_all(commands: [Str]) {
+  for command in commands { _ = output_of(command) }
+}
+
+// Runs a command that has to succeed, with nothing on standard error.
 fn output_of(command: Str) -> Text {
   ran = run_command("day {command}")
   expect ran == CommandResult { stdout: ran.stdout }
@@ -237,7 +247,7 @@ test "wherever an input is cut inside a row, it's rejected and changes nothing" 
   source = if is_piped { "-" } else { "in.csv" }
   command = if is_positions { "day open {source}" } else { "day record-all {source}" }
   with_files(() => {
-    if not is_positions { expect run_command("day open positions.csv").exit_code == 0 }
+    if not is_positions { open_day(positions) }
     before = DayFile.all.map(file => read_file_bytes(file.path()))
 
     var whole = List<u8>(), messages = Set<Text>()
@@ -261,12 +271,13 @@ test "wherever an input is cut inside a row, it's rejected and changes nothing" 
   })
 }
 
-// Each command that reads a file, with a good file's header and row.
-table Input | command: Str   | header: Str                      | row: Str        | earlier: Str {
-  positions | "open -"       | "series,account,contracts"       | "CALL,A,60"     | ""
-  longs     | "longs -"      | "series,holder,contracts"        | "CALL,H,70"     | "open positions.csv"
-  notices   | "record-all -" | "notice,series,holder,contracts" | "M1,CALL,H,50"  | "open positions.csv"
-  prices    | "expire -"     | "series,type,strike,price"       | "CALL,call,5,6" | "open positions.csv;longs longs.csv;cutoff"
+// Each command that reads a file, with a good file's header and row, and the commands that have to
+// come between the opening and it.
+table Input | command: Str   | header: Str                      | row: Str        | earlier: [Str] {
+  positions | "open -"       | "series,account,contracts"       | "CALL,A,60"     | []
+  longs     | "longs -"      | "series,holder,contracts"        | "CALL,H,70"     | []
+  notices   | "record-all -" | "notice,series,holder,contracts" | "M1,CALL,H,50"  | []
+  prices    | "expire -"     | "series,type,strike,price"       | "CALL,call,5,6" | ["longs longs.csv", "cutoff"]
 }
 
 // Columns of the ledger's other files and lists, near misses, and one with no name.
@@ -291,10 +302,8 @@ test "a file is taken only if its header has just the command's own columns" (
   }
 
   with_files(() => {
-    for command in input.earlier.split(';').filter(command => not command.is_empty()) {
-      expect run_command("day {command}").exit_code == 0
-    }
-
+    if input is not :positions { open_day(positions) }
+    run_all(input.earlier)
     if not added.is_empty() {
       before = DayFile.all.map(file => read_file_bytes(file.path()))
       text = layout.row(header) + if has_row { layout.row(row) } else { "" }
@@ -324,12 +333,9 @@ test "assignments are sorted and filtered by exact names, which are printed as g
     with scenarios {
   with_files(() => {
     shorts = "series,account,contracts\nY,A,2\nX,A,1\nX,AB,1\nX,a,1\nX,=1+1,1\n"
-    expect run_command("day open -", input: shorts).exit_code == 0
-    for command in ["record N3 Y H 1", "record N2 X H 4", "publish s", "draw 1"] {
-      _ = output_of(command)
-    }
-
-    for command in ["record N1 Y H 1", "publish t", "draw 2"] { _ = output_of(command) }
+    open_day(shorts)
+    run_all(["record N3 Y H 1", "record N2 X H 4", "publish s", "draw 1"])
+    run_all(["record N1 Y H 1", "publish t", "draw 2"])
 
     header = "account,series,notice,lot,contracts\n"
     expect output_of("assignments")
@@ -347,8 +353,8 @@ test "an option that's given twice is rejected, even with the same value" with s
     ("--lot 1 --account A --lot=1", "--lot"),
   )
   with_files(() => {
-    expect run_command("day open -", input: seed0_positions).exit_code == 0
-    for command in ["record N1 S H 50", "publish seed0", "draw 1"] { _ = output_of(command) }
+    open_day(seed0_positions)
+    run_all(["record N1 S H 50", "publish seed0", "draw 1"])
     expect_bad_input("assignments {options}", "", "{name} was given twice")
     expect output_of("assignments --lot 1 --account F")
       == "account,series,notice,lot,contracts\nF,S,N1,1,4\n"
@@ -684,8 +690,14 @@ test "an expiry day exercises what's in the money, and neither exercised nor dec
 
 test "automatic notices wait for the next lot, and a repeat shows them as they stand"
     with scenarios {
-  earlier = "longs longs.csv;record auto-1 CALL H 9;record N1 CALL Ann 6;publish s;cutoff"
-  with_day(earlier.split(';').list(), () => {
+  earlier = [
+    "longs longs.csv",
+    "record auto-1 CALL H 9",
+    "record N1 CALL Ann 6",
+    "publish s",
+    "cutoff",
+  ]
+  with_day(earlier, () => {
     _ = output_of("cancel auto-1")
     rows = ["auto-2,CALL,Ann,4", "auto-3,CALL,H,70", "auto-4,PUT,H,5"]
     expect output_of("expire prices.csv")
@@ -714,15 +726,18 @@ test "automatic notices wait for the next lot, and a repeat shows them as they s
 
 test "expiry needs longs, the cutoff, a day that isn't closed and series that it has"
     with scenarios {
-  (earlier, reason) = each(
-    ("status", "no long positions have been loaded"),
-    ("cutoff", "no long positions have been loaded"),
-    ("longs longs.csv", "the cutoff hasn't passed yet"),
-    ("longs longs.csv;cutoff;close", "the day is closed"),
-    ("longs longs.csv;cutoff", "the series NEW isn't among the day's positions"),
-    ("longs longs.csv;cutoff;expire prices.csv", "the series NEW isn't among the day's positions"),
+  (earlier, reason) = each<([Str], Str)>(
+    (["status"], "no long positions have been loaded"),
+    (["cutoff"], "no long positions have been loaded"),
+    (["longs longs.csv"], "the cutoff hasn't passed yet"),
+    (["longs longs.csv", "cutoff", "close"], "the day is closed"),
+    (["longs longs.csv", "cutoff"], "the series NEW isn't among the day's positions"),
+    (
+      ["longs longs.csv", "cutoff", "expire prices.csv"],
+      "the series NEW isn't among the day's positions",
+    ),
   )
-  with_day(earlier.split(';').list(), () => {
+  with_day(earlier, () => {
     saved = day_files()
     write_file("other.csv", "{prices}NEW,call,9,1\n")
     expect_refusal("expire other.csv", reason)
@@ -806,7 +821,7 @@ test "an increase has to fit the short interest that's neither assigned nor pend
 
       _ = output_of("amend N2 40")
       expect_refusal("amend N3 41", "{too_many} 0")
-      for command in ["amend N2 1", "amend N3 79"] { _ = output_of(command) }
+      run_all(["amend N2 1", "amend N3 79"])
       expect output_of("series").contains("CALL,100,20,80,0\n")
     },
   )
@@ -829,9 +844,9 @@ test "an increase has to fit the holder's long position, and expiry exercises th
       expect day_files() == saved
 
       // An instruction to decline doesn't block it.
-      for command in ["decline CALL Ann 2", "amend N1 7"] { _ = output_of(command) }
+      run_all(["decline CALL Ann 2", "amend N1 7"])
       expect output_of("holders").contains("CALL,Ann,10,10,2\n")
-      for command in ["amend N1 1", "amend N2 4", "cutoff"] { _ = output_of(command) }
+      run_all(["amend N1 1", "amend N2 4", "cutoff"])
       expect output_of("expire prices.csv").starts_with("{no_notices}auto-1,CALL,Ann,3,waiting\n")
     },
   )
@@ -859,14 +874,14 @@ test "only a pending notice can be amended, and to no less than 1" with scenario
 
 test "once it's too late to amend a notice, its latest size can still be repeated" with scenarios {
   with_day(["record N1 CALL H 30", "amend N1 20", "amend N1 25", "publish s"], () => {
-    (later, reason) = each(
-      ("status", lot_published[..]),
-      ("draw 1", "the notice has been assigned"),
-      ("cutoff", "the cutoff has passed"),
-      ("draw 1;cutoff", "the cutoff has passed"),
-      ("draw 1;close", "the day is closed"),
+    (later, reason) = each<([Str], Str)>(
+      (["status"], lot_published),
+      (["draw 1"], "the notice has been assigned"),
+      (["cutoff"], "the cutoff has passed"),
+      (["draw 1", "cutoff"], "the cutoff has passed"),
+      (["draw 1", "close"], "the day is closed"),
     )
-    for command in later.split(';') { _ = output_of(command) }
+    run_all(later)
     saved = day_files()
     expect output_of("amend N1 25") == "amended N1 to 25\n"
     for size in [20, 30] { expect_refusal("amend N1 {size}", reason) }
@@ -887,7 +902,7 @@ const lot_published = "the notice's lot has been published"
 
 test "a holder who knows the seed can't steer the draw" with scenarios {
   with_files(() => {
-    expect run_command("day open -", input: seed0_positions).exit_code == 0
+    open_day(seed0_positions)
     _ = output_of("record N1 S H 50")
     expect output_of("publish seed0") == "published lot 1 with seed seed0\n"
     saved = day_files()
@@ -896,7 +911,7 @@ test "a holder who knows the seed can't steer the draw" with scenarios {
     expect day_files() == saved
 
     // A notice that waits for the next lot has no seed yet.
-    for command in ["record N2 S H 5", "amend N2 6"] { _ = output_of(command) }
+    run_all(["record N2 S H 5", "amend N2 6"])
     expect output_of("draw 1")
       == "account,series,notice,lot,contracts\nA,S,N1,1,21\nF,S,N1,1,4\nZ,S,N1,1,25\n"
   })
@@ -916,8 +931,8 @@ fn rig_the_lot(_name: Str) -> u8 {
 
 test "verify finds a lot that was rigged" with scenarios {
   scenarios.run(main, autostart: false, other_programs: rig_the_lot, () => {
-    expect run_command("day open -", input: positions).exit_code == 0
-    for command in ["record N1 CALL H 20", "publish s"] { _ = output_of(command) }
+    open_day(positions)
+    run_all(["record N1 CALL H 20", "publish s"])
     expect output_of("verify") == "no lot has been drawn\n"
 
     expect run_command("", program: "rigged").exit_code == 0
@@ -928,19 +943,10 @@ test "verify finds a lot that was rigged" with scenarios {
 
 test "verify fails for one rigged lot among honest ones" with scenarios {
   scenarios.run(main, autostart: false, other_programs: rig_the_lot, () => {
-    expect run_command("day open -", input: positions).exit_code == 0
-    for command in [
-      "record N0 PUT H 1",
-      "publish s",
-      "draw 1",
-      "record N1 CALL H 20",
-      "publish t",
-    ] {
-      _ = output_of(command)
-    }
-
+    open_day(positions)
+    run_all(["record N0 PUT H 1", "publish s", "draw 1", "record N1 CALL H 20", "publish t"])
     expect run_command("", program: "rigged").exit_code == 0
-    for command in ["record N2 CALL H 9", "publish u", "draw 3"] { _ = output_of(command) }
+    run_all(["record N2 CALL H 9", "publish u", "draw 3"])
     expect run_command("day verify") == CommandResult {
       exit_code: 4,
       stdout: "lot 1 matches its seed\nlot 2 DOESN'T match its seed\nlot 3 matches its seed\n",
@@ -979,7 +985,7 @@ test "a day that already has one seed on several lots goes on as it would have" 
     for (name, contents) in reused_seed_day { write_file("day/{name}", contents) }
     expect output_of("open positions.csv") == "opened the day with 2 series\n"
     expect output_of("publish again") == "published lot 4 with seed again\n"
-    for command in ["draw 4", "close"] { _ = output_of(command) }
+    run_all(["draw 4", "close"])
     expect output_of("verify")
       == List.filled_by(4, at => "lot {at + 1} matches its seed\n").join("")
     expect output_of("assignments") == """
@@ -1028,7 +1034,7 @@ test "a day that already has an amendment in a published lot goes on as it would
 test "a used seed is refused by the first lot that has it" with scenarios {
   with_files(() => {
     for (name, contents) in reused_seed_day { write_file("day/{name}", contents) }
-    for command in ["draw 4", "record N5 CALL H 1"] { _ = output_of(command) }
+    run_all(["draw 4", "record N5 CALL H 1"])
     expect_refusal("publish once", "lot 1 already has that seed")
     expect_refusal("publish again", "lot 2 already has that seed")
   })
@@ -1071,24 +1077,24 @@ const reads: List<Text> = ["day status", "day notices", "day assignments", "day 
 const all_reads: List<Text> = reads + ["day holders"]
 
 // Each command that writes, with the commands that have to come before it.
-table Write  | command: Str             | earlier: Str {
-  longs      | "longs longs.csv"        | "record N1 CALL H 20"
-  record     | "record N2 CALL H 9"     | "record N1 CALL H 20"
-  record_all | "record-all notices.csv" | "record N1 CALL H 20"
-  amend      | "amend N1 25"            | "longs longs.csv;record N1 CALL H 20"
-  decline    | "decline CALL H 5"       | "longs longs.csv"
-  withdraw   | "withdraw N1"            | "record N1 CALL H 20;publish s"
-  cancel     | "cancel N1"              | "record N1 CALL H 20;cutoff"
-  publish    | "publish s"              | "record N1 CALL H 20"
-  draw       | "draw 1"                 | "record N1 CALL H 20;record N2 PUT H 2;publish s"
-  cutoff     | "cutoff"                 | "record N1 CALL H 20"
-  expire     | "expire prices.csv"      | "longs longs.csv;cutoff"
-  close      | "close"                  | "record N1 CALL H 20;publish s;draw 1"
+table Write  | command: Str             | earlier: [Str] {
+  longs      | "longs longs.csv"        | ["record N1 CALL H 20"]
+  record     | "record N2 CALL H 9"     | ["record N1 CALL H 20"]
+  record_all | "record-all notices.csv" | ["record N1 CALL H 20"]
+  amend      | "amend N1 25"            | ["longs longs.csv", "record N1 CALL H 20"]
+  decline    | "decline CALL H 5"       | ["longs longs.csv"]
+  withdraw   | "withdraw N1"            | ["record N1 CALL H 20", "publish s"]
+  cancel     | "cancel N1"              | ["record N1 CALL H 20", "cutoff"]
+  publish    | "publish s"              | ["record N1 CALL H 20"]
+  draw       | "draw 1"                 | ["record N1 CALL H 20", "record N2 PUT H 2", "publish s"]
+  cutoff     | "cutoff"                 | ["record N1 CALL H 20"]
+  expire     | "expire prices.csv"      | ["longs longs.csv", "cutoff"]
+  close      | "close"                  | ["record N1 CALL H 20", "publish s", "draw 1"]
 }
 
 test "a command that's run again prints the same, and changes nothing" with scenarios {
   write = each(Write.all)
-  with_day(write.earlier.split(';').list(), () => {
+  with_day(write.earlier, () => {
     first = output_of(write.command)
     state = all_reads.map(command => run_command(command))
     expect output_of(write.command) == first
@@ -1137,7 +1143,7 @@ test "what only looks like a repeat is refused" with scenarios {
 test "a command whose output is lost exits with 3, and prints it when it's run again"
     with scenarios {
   write = each(Write.all)
-  with_day(write.earlier.split(';').list(), () => {
+  with_day(write.earlier, () => {
     process = start_command("day {write.command}")
     process.close_output()
     expect process.wait_for_exit(10s) == 3
@@ -1151,7 +1157,7 @@ test "a command whose output is lost exits with 3, and prints it when it's run a
 
 test "a command that the disk fails exits with 3, and confirms nothing" with scenarios {
   write = each(Write.all)
-  with_day(write.earlier.split(';').list(), () => {
+  with_day(write.earlier, () => {
     set_disk_fault(each(scenarios.DiskFault.error, scenarios.DiskFault.full))
     ran = run_command("day {write.command}")
     expect ran.exit_code == 3 and ran.stdout == ""
@@ -1241,7 +1247,7 @@ test "a copy that stopped before its last file doesn't pass for a whole day, or 
 test "whatever fails, a command is done in full or not at all" with scenarios {
   set_time_limit(120s)
   write = each(Write.all)
-  with_day(write.earlier.split(';').list(), () => {
+  with_day(write.earlier, () => {
     check_all_or_nothing("day {write.command}", reads: all_reads)
   })
 }
@@ -1273,27 +1279,27 @@ test "two commands at once act as if one ran after the other" with scenarios {
 
 test "a seed or the close takes its turn with another command" with scenarios {
   set_time_limit(120s)
-  (earlier, first, second) = each(
-    ("record N1 CALL H 20", "publish s", "publish t"),
-    ("record N1 CALL H 20", "publish s", "record N2 CALL H 1"),
-    ("record N1 CALL H 20;publish s;record N2 CALL H 1", "draw 1", "publish s"),
-    ("record N1 CALL H 20;withdraw N1", "close", "record N2 CALL H 1"),
+  (earlier, first, second) = each<([Str], Str, Str)>(
+    (["record N1 CALL H 20"], "publish s", "publish t"),
+    (["record N1 CALL H 20"], "publish s", "record N2 CALL H 1"),
+    (["record N1 CALL H 20", "publish s", "record N2 CALL H 1"], "draw 1", "publish s"),
+    (["record N1 CALL H 20", "withdraw N1"], "close", "record N2 CALL H 1"),
   )
-  with_day(earlier.split(';').list(), () => {
+  with_day(earlier, () => {
     check_concurrent("day {first}", "day {second}", reads: all_reads)
   })
 }
 
 test "longs and instructions take their turn with other commands" with scenarios {
   set_time_limit(120s)
-  (earlier, first, second) = each(
-    ("record N1 CALL H 20", "longs longs.csv", "record N2 CALL Ann 11"),
-    ("record N1 CALL H 20", "longs longs.csv", "cutoff"),
-    ("record N1 CALL H 20", "longs longs.csv", "longs other.csv"),
-    ("longs longs.csv", "record N1 CALL Ann 6", "record N2 CALL Ann 6"),
-    ("longs longs.csv", "decline CALL Ann 6", "cutoff"),
+  (earlier, first, second) = each<([Str], Str, Str)>(
+    (["record N1 CALL H 20"], "longs longs.csv", "record N2 CALL Ann 11"),
+    (["record N1 CALL H 20"], "longs longs.csv", "cutoff"),
+    (["record N1 CALL H 20"], "longs longs.csv", "longs other.csv"),
+    (["longs longs.csv"], "record N1 CALL Ann 6", "record N2 CALL Ann 6"),
+    (["longs longs.csv"], "decline CALL Ann 6", "cutoff"),
   )
-  with_day([earlier], () => {
+  with_day(earlier, () => {
     write_file("other.csv", longs.replace("70", "71"))
     check_concurrent("day {first}", "day {second}", reads: all_reads)
   })
@@ -1355,7 +1361,7 @@ test "a notice or an amendment isn't overtaken by a command that came two second
     with scenarios {
   set_time_limit(120s)
   scenarios.run(main, autostart: false, other_programs: hold_the_day, () => {
-    expect run_command("day open -", input: seed0_positions).exit_code == 0
+    open_day(seed0_positions)
     _ = output_of("record N3 S Cy 30")
     while_held(() => {
       for command in ["amend N3 25", "amend N3 20", "record N2 S Bob 5", "cutoff"] {
@@ -1372,7 +1378,7 @@ test "a notice or an amendment isn't overtaken by a command that came two second
 
 test "a bad input doesn't wait its turn, and a long wait is explained" with scenarios {
   scenarios.run(main, autostart: false, other_programs: hold_the_day, () => {
-    expect run_command("day open -", input: seed0_positions).exit_code == 0
+    open_day(seed0_positions)
     while_held(() => {
       _ = start_waiting("record N1 S H 1")
       expect_bad_input("record-all -", "notice,series,holder,contracts,\n", "no name")
@@ -1822,7 +1828,7 @@ test "changes take effect in the order in which they began to wait, whoever else
     if opens_late {
       main_host().edit_disk(disk => disk.folders["day"] = true)
     } else {
-      expect run_command("day open -", input: shorts).exit_code == 0
+      open_day(shorts)
       for step in first_steps.first_items(4) { play(edit model, step) }
     }
 
@@ -1998,7 +2004,7 @@ test "whatever its files lose, a command that finds the damage leaves them as th
   rows = model_shorts.map(((series, account, short)) => "{series},{account},{short}\n")
   shorts = "series,account,contracts\n{rows.join("")}"
   with_files(() => {
-    expect run_command("day open -", input: shorts).exit_code == 0
+    open_day(shorts)
     older = day_files()
     var model = Model {}
     for step in steps { play(edit model, step) }
