@@ -2,8 +2,8 @@
 import csv
 import sim
 import server/scenarios {
-  CommandResult, check_all_or_nothing, check_concurrent, main_host, power_loss, read_file_bytes,
-  remove_file, run_command, set_disk_fault, start_command, write_file,
+  CommandResult, check_all_or_nothing, check_concurrent, main_host, power_loss, remove_file,
+  run_command, set_disk_fault, start_command, write_file,
 }
 
 const positions = "series,account,contracts\nCALL,A,60\nCALL,B,30\nCALL,C,10\nPUT,A,5\n"
@@ -18,7 +18,8 @@ const prices_header = "series,type,strike,price\n"
 
 const prices = "{prices_header}PUT,put,55,50.01\nCALL,call,50,50.01\n"
 
-fn with_files(scene: fn()) {
+// Runs the scene on a machine that has the four files above, and no day yet.
+fn with_files(other_programs: concurrent fn(Str) -> u8 = scenarios.no_other_programs, scene: fn()) {
   scenarios.run(
     main,
     autostart: false,
@@ -28,6 +29,7 @@ fn with_files(scene: fn()) {
       ("longs.csv", longs),
       ("prices.csv", prices),
     ],
+    other_programs: other_programs,
     scene,
   )
 }
@@ -66,6 +68,17 @@ fn expect_bad_input(command: Str, input: Str, words: Str) {
   ran = run_command("day {command}", input: input)
   expect (ran.exit_code, ran.stdout) == (2, "")
   expect ran.stderr.contains(words)
+}
+
+// All the files in the day's folder, by path.
+fn day_files() -> Map<Text, List<u8>> {
+  main_host().edit_disk(disk => disk.files.filter((path, _) => path.starts_with("day/")))
+}
+
+test "a day's folder has the log's two files and the count of its changes" with scenarios {
+  with_day([], () => {
+    expect day_files().keys().sorted() == ["day/journal.0", "day/journal.1", "day/started"]
+  })
 }
 
 test "a notice is recorded only if its series has the short interest left" with scenarios {
@@ -248,7 +261,7 @@ test "wherever an input is cut inside a row, it's rejected and changes nothing" 
   command = if is_positions { "day open {source}" } else { "day record-all {source}" }
   with_files(() => {
     if not is_positions { open_day(positions) }
-    before = DayFile.all.map(file => read_file_bytes(file.path()))
+    before = day_files()
 
     var whole = List<u8>(), messages = Set<Text>()
     for cells in rows {
@@ -264,7 +277,7 @@ test "wherever an input is cut inside a row, it's rejected and changes nothing" 
       whole.extend(row)
     }
 
-    expect DayFile.all.map(file => read_file_bytes(file.path())) == before
+    expect day_files() == before
     expect messages.keys() == [cut_off_input.stderr]
     write_file("in.csv", whole)
     expect run_command(command, input: whole).exit_code == 0
@@ -305,14 +318,14 @@ test "a file is taken only if its header has just the command's own columns" (
     if input is not :positions { open_day(positions) }
     run_all(input.earlier)
     if not added.is_empty() {
-      before = DayFile.all.map(file => read_file_bytes(file.path()))
+      before = day_files()
       text = layout.row(header) + if has_row { layout.row(row) } else { "" }
       ran = run_command("day {input.command}", input: text)
       expect (ran.exit_code, ran.stdout) == (2, "")
       expect added.any(
         name => ran.stderr.contains(if name.is_empty() { "no name" } else { "column \"{name}\"" })
       )
-      expect DayFile.all.map(file => read_file_bytes(file.path())) == before
+      expect day_files() == before
     }
 
     mended = layout.row(own_header) + layout.row(own_row)
@@ -930,7 +943,7 @@ fn rig_the_lot(_name: Str) -> u8 {
 }
 
 test "verify finds a lot that was rigged" with scenarios {
-  scenarios.run(main, autostart: false, other_programs: rig_the_lot, () => {
+  with_files(other_programs: rig_the_lot, () => {
     open_day(positions)
     run_all(["record N1 CALL H 20", "publish s"])
     expect output_of("verify") == "no lot has been drawn\n"
@@ -942,7 +955,7 @@ test "verify finds a lot that was rigged" with scenarios {
 }
 
 test "verify fails for one rigged lot among honest ones" with scenarios {
-  scenarios.run(main, autostart: false, other_programs: rig_the_lot, () => {
+  with_files(other_programs: rig_the_lot, () => {
     open_day(positions)
     run_all(["record N0 PUT H 1", "publish s", "draw 1", "record N1 CALL H 20", "publish t"])
     expect run_command("", program: "rigged").exit_code == 0
@@ -954,12 +967,19 @@ test "verify fails for one rigged lot among honest ones" with scenarios {
   })
 }
 
+// Puts an earlier release's files in the folder "day" before the scene.
+fn with_golden_day(files: [(Str, [u8])], scene: fn()) {
+  with_files(() => {
+    for (name, contents) in files { write_file("day/{name}", contents) }
+    scene()
+  })
+}
+
 // A day's folder as the first release wrote it, with every kind of event. Never write it anew.
 const golden_day = embed "golden/"
 
 test "a day from the first release replays, and passes its audit" with scenarios {
-  with_files(() => {
-    for (name, contents) in golden_day { write_file("day/{name}", contents) }
+  with_golden_day(golden_day, () => {
     expect output_of("verify") == "lot 1 matches its seed\nlot 2 matches its seed\n"
     expect output_of("status").starts_with("the day is closed")
     expect output_of("notices") == """
@@ -981,8 +1001,7 @@ test "a day from the first release replays, and passes its audit" with scenarios
 const reused_seed_day = embed "golden_reused_seed/"
 
 test "a day that already has one seed on several lots goes on as it would have" with scenarios {
-  with_files(() => {
-    for (name, contents) in reused_seed_day { write_file("day/{name}", contents) }
+  with_golden_day(reused_seed_day, () => {
     expect output_of("open positions.csv") == "opened the day with 2 series\n"
     expect output_of("publish again") == "published lot 4 with seed again\n"
     run_all(["draw 4", "close"])
@@ -1008,8 +1027,7 @@ test "a day that already has one seed on several lots goes on as it would have" 
 }
 
 test "a notice that an earlier release took into a lot can't be amended either" with scenarios {
-  with_files(() => {
-    for (name, contents) in reused_seed_day { write_file("day/{name}", contents) }
+  with_golden_day(reused_seed_day, () => {
     expect_refusal("amend N4 50", lot_published)
     expect output_of("notices").ends_with("N4,CALL,Di,20,pending in lot 4\n")
   })
@@ -1021,8 +1039,7 @@ const late_amendment_day = embed "golden_late_amendment/"
 
 test "a day that already has an amendment in a published lot goes on as it would have"
     with scenarios {
-  with_files(() => {
-    for (name, contents) in late_amendment_day { write_file("day/{name}", contents) }
+  with_golden_day(late_amendment_day, () => {
     expect output_of("amend N1 19") == "amended N1 to 19\n"
     expect_refusal("amend N1 50", lot_published)
     expect output_of("draw 1") == "account,series,notice,lot,contracts\nA,S,N1,1,9\nZ,S,N1,1,10\n"
@@ -1032,8 +1049,7 @@ test "a day that already has an amendment in a published lot goes on as it would
 }
 
 test "a used seed is refused by the first lot that has it" with scenarios {
-  with_files(() => {
-    for (name, contents) in reused_seed_day { write_file("day/{name}", contents) }
+  with_golden_day(reused_seed_day, () => {
     run_all(["draw 4", "record N5 CALL H 1"])
     expect_refusal("publish once", "lot 1 already has that seed")
     expect_refusal("publish again", "lot 2 already has that seed")
@@ -1045,8 +1061,7 @@ test "a used seed is refused by the first lot that has it" with scenarios {
 const expiry_day = embed "golden_expiry/"
 
 test "an earlier expiry day replays with the same automatic notices" with scenarios {
-  with_files(() => {
-    for (name, contents) in expiry_day { write_file("day/{name}", contents) }
+  with_golden_day(expiry_day, () => {
     expect output_of("verify") == "lot 1 matches its seed\n"
     expect output_of("notices") == """
       notice,series,holder,contracts,state
@@ -1170,13 +1185,13 @@ test "a command that the disk fails exits with 3, and confirms nothing" with sce
 test "a damaged journal stops every command with 3, and is left as it was" with scenarios {
   command = each("status", "verify", "open positions.csv", "record N2 CALL H 1", "draw 1", "close")
   with_day(["record N1 CALL Annabel 20", "publish s"], () => {
-    saved = read_file_bytes("day/journal.0") else panic("the day has a journal")
+    saved = day_files()["day/journal.0"]
     damaged = saved.replace("Annabel", "Annabee")
     write_file("day/journal.0", damaged)
 
     ran = run_command("day {command}")
     expect ran.exit_code == 3 and ran.stdout == "" and ran.stderr.contains("damaged")
-    expect read_file_bytes("day/journal.0") == damaged
+    expect day_files()["day/journal.0"] == damaged
   })
 }
 
@@ -1186,7 +1201,7 @@ test "a day whose journal is gone can't be opened afresh, and assigned twice" wi
     for file in ["day/journal.0", "day/journal.1"] { remove_file(file) }
     ran = run_command("day {command}")
     expect ran.exit_code == 3 and ran.stdout == "" and ran.stderr.contains("missing")
-    expect read_file_bytes("day/journal.0") is none
+    expect not day_files().has("day/journal.0")
   })
 }
 
@@ -1195,7 +1210,7 @@ type Loss = cut_short | zeroed_end | emptied
 test "a journal that has lost a reported draw stops every command with 3" with scenarios {
   command = each("status", "verify", "open positions.csv", "withdraw N1")
   with_day(["record N1 PUT H 5", "publish the-seed", "draw 1"], () => {
-    saved = read_file_bytes("day/journal.0") else panic("the day has a journal")
+    saved = day_files()["day/journal.0"]
     seed_at = saved.find_bytes("the-seed") else panic("the seed was saved")
     kept = saved[..seed_at + 40]
     match each(Loss.all) {
@@ -1215,15 +1230,15 @@ test "a journal that has lost a reported draw stops every command with 3" with s
 test "a look at a journal that has lost its end leaves what remains of the last batch"
     with scenarios {
   with_day(["record-all notices.csv"], () => {
-    saved = read_file_bytes("day/journal.0") else panic("the day has a journal")
+    saved = day_files()["day/journal.0"]
     second_at = saved.find_bytes("M2") else panic("the notices were saved")
     write_file("day/journal.0", saved[..second_at])
     if each(false, true) { remove_file("day/journal.1") }
 
-    found = folder_contents()
+    found = day_files()
     ran = run_command("day status")
     expect (ran.exit_code, ran.stdout) == (3, "")
-    expect folder_contents() == found
+    expect day_files() == found
   })
 }
 
@@ -1231,7 +1246,7 @@ test "a copy that stopped before its last file doesn't pass for a whole day, or 
     with scenarios {
   command = each("status", "verify", "open positions.csv", "withdraw N1")
   with_day(["record N1 PUT H 5", "publish s"], () => {
-    before_draw = read_file_bytes("day/journal.0") else panic("the day has a journal")
+    before_draw = day_files()["day/journal.0"]
     _ = output_of("draw 1")
     write_file("day/journal.0", before_draw)
     remove_file("day/started")
@@ -1360,7 +1375,7 @@ fn while_held(meanwhile: fn()) {
 test "a notice or an amendment isn't overtaken by a command that came two seconds later"
     with scenarios {
   set_time_limit(120s)
-  scenarios.run(main, autostart: false, other_programs: hold_the_day, () => {
+  with_files(other_programs: hold_the_day, () => {
     open_day(seed0_positions)
     _ = output_of("record N3 S Cy 30")
     while_held(() => {
@@ -1377,7 +1392,7 @@ test "a notice or an amendment isn't overtaken by a command that came two second
 }
 
 test "a bad input doesn't wait its turn, and a long wait is explained" with scenarios {
-  scenarios.run(main, autostart: false, other_programs: hold_the_day, () => {
+  with_files(other_programs: hold_the_day, () => {
     open_day(seed0_positions)
     while_held(() => {
       _ = start_waiting("record N1 S H 1")
@@ -1618,6 +1633,18 @@ fn short_interest(series: Series) -> Int {
   model_shorts.filter(row => row.0 == series.name).sum(row => row.2)
 }
 
+fn model_positions(shorts: [(Str, Str, Int)] = model_shorts) -> Text {
+  rows = shorts.map(((series, account, short)) => "{series},{account},{short}\n")
+  "series,account,contracts\n{rows.join("")}"
+}
+
+// Opens a real day with the model's positions, and returns a model to follow it.
+fn open_model_day(shorts: [(Str, Str, Int)] = model_shorts) -> Model {
+  open_day(model_positions(shorts))
+  Model {}
+}
+
+// Takes the step in both the real day and the model, which have to agree.
 fn play(edit model: Model, step: Step) {
   (command, input) = command_for(model, step) else return power_loss()
   ran = run_command("day {command}", input: input)
@@ -1726,11 +1753,8 @@ test "any day follows the model, and its printed lists keep the rules" (
   steps: List<Step>,
   late_steps: List<Step>,
 ) with scenarios {
-  rows = model_shorts.reversed().map(((series, account, short)) => "{series},{account},{short}\n")
   with_files(() => {
-    expect run_command("day open -", input: "series,account,contracts\n{rows.join("")}").exit_code
-      == 0
-    var model = Model {}
+    var model = open_model_day(model_shorts.reversed())
     for step in steps {
       // The close that succeeds is left for last, or most days would end before they had begun.
       if step is :close and model.can_close() { continue }
@@ -1750,13 +1774,10 @@ test "any expiry day follows the model too" (
   steps_after_expiry: List<Step>,
   late_steps: List<Step>,
 ) with scenarios {
-  rows = model_shorts.map(((series, account, short)) => "{series},{account},{short}\n")
   with_files(() => {
-    expect run_command("day open -", input: "series,account,contracts\n{rows.join("")}").exit_code
-      == 0
+    var model = open_model_day()
 
     // Steps in any order seldom get as far as an expiry, so these come in the order of a real day.
-    var model = Model {}
     for step in first_steps.first_items(3) + [Step.longs(file), Step.longs(:full)] + steps {
       if step is not :cutoff | :close { play(edit model, step) }
     }
@@ -1820,20 +1841,18 @@ test "changes take effect in the order in which they began to wait, whoever else
   opens_late: Bool,
 ) with scenarios {
   set_time_limit(120s)
-  rows = model_shorts.map(((series, account, short)) => "{series},{account},{short}\n")
-  shorts = "series,account,contracts\n{rows.join("")}"
-  scenarios.run(main, autostart: false, other_programs: hold_the_day, () => {
+  with_files(other_programs: hold_the_day, () => {
     var model = Model {}
     var exit_codes = List<(scenarios.HostProcess, Int)>(), doomed = List<scenarios.HostProcess>()
     if opens_late {
       main_host().edit_disk(disk => disk.folders["day"] = true)
     } else {
-      open_day(shorts)
+      model = open_model_day()
       for step in first_steps.first_items(4) { play(edit model, step) }
     }
 
     while_held(() => {
-      exit_codes.push((start_waiting("open -", shorts), 0))
+      exit_codes.push((start_waiting("open -", model_positions()), 0))
       for arrival in arrivals {
         match arrival {
           :change(step) | :doomed(step) => {
@@ -1922,11 +1941,8 @@ test "an assignment list has just the rows that were asked for, or is refused" (
   steps: List<Step>,
   account: Asked?,
 ) with scenarios {
-  rows = model_shorts.map(((series, name, short)) => "{series},{name},{short}\n")
   with_files(() => {
-    expect run_command("day open -", input: "series,account,contracts\n{rows.join("")}").exit_code
-      == 0
-    var model = Model {}
+    var model = open_model_day()
     for step in steps { play(edit model, step) }
     listed = csv.decode<ListedShare>(output_of("assignments"), ',')
 
@@ -1969,7 +1985,8 @@ table DayFile.path(self) -> Str {
 type Harm = remove | cut(at: u8) | zero(from: u8) | garble(at: u8) | put_back_older
 
 fn harm_file(path: Str, harm: Harm, older: [u8]) {
-  saved = read_file_bytes(path) else return
+  files = day_files()
+  saved = files.get(path) else return
   written = saved.find_last_where(byte => byte != 0) else 0
   match harm {
     :remove => remove_file(path)
@@ -1987,35 +2004,22 @@ fn harm_file(path: Str, harm: Harm, older: [u8]) {
   }
 }
 
-fn day_files() -> List<List<u8>> {
-  DayFile.all.map(file => read_file_bytes(file.path()) else panic("a day has all its files"))
-}
-
-// All the files in the day's folder, by name.
-fn folder_contents() -> Map<Text, List<u8>> {
-  main_host().edit_disk(disk => disk.files.filter((path, _) => path.starts_with("day/")))
-}
-
 test "whatever its files lose, a command that finds the damage leaves them as they were" (
   steps: List<Step>,
   harms: List<(DayFile, Harm)>,
   late_steps: List<Step>,
 ) with scenarios {
-  rows = model_shorts.map(((series, account, short)) => "{series},{account},{short}\n")
-  shorts = "series,account,contracts\n{rows.join("")}"
   with_files(() => {
-    open_day(shorts)
+    var model = open_model_day()
     older = day_files()
-    var model = Model {}
     for step in steps { play(edit model, step) }
-    for (file, harm) in harms.first_items(3) { harm_file(file.path(), harm, older[Int(file)]) }
+    for (file, harm) in harms.first_items(3) { harm_file(file.path(), harm, older[file.path()]) }
 
     changes = late_steps.filter_map(step => command_for(model, step))
-    for (command, input) in changes + [("status", ""), ("open -", shorts), ("verify", "")] {
-      found = folder_contents()
-      if run_command("day {command}", input: input).exit_code == 3 {
-        expect folder_contents() == found
-      }
+    for (command, input) in changes
+        + [("status", ""), ("open -", model_positions()), ("verify", "")] {
+      found = day_files()
+      if run_command("day {command}", input: input).exit_code == 3 { expect day_files() == found }
     }
   })
 }
@@ -2025,12 +2029,10 @@ test "whatever its files lose, a day answers as it did before, or exits with 3" 
   late_steps: List<Step>,
   harms: List<(DayFile, Harm)>,
 ) with scenarios {
-  rows = model_shorts.map(((series, account, short)) => "{series},{account},{short}\n")
-  input = "series,account,contracts\n{rows.join("")}"
+  input = model_positions()
   commands = ["day verify"] + reads + ["day open -"] + reads
   with_files(() => {
-    expect run_command("day open -", input: input).exit_code == 0
-    var model = Model {}
+    var model = open_model_day()
     for step in steps { play(edit model, step) }
     older = day_files()
     for step in late_steps { play(edit model, step) }
@@ -2039,16 +2041,16 @@ test "whatever its files lose, a day answers as it did before, or exits with 3" 
     whole = day_files()
     answers = commands.map(command => run_command(command, input: input))
     expect answers.all(answer => answer.exit_code == 0)
-    for file in DayFile.all { write_file(file.path(), whole[Int(file)]) }
+    for path, contents in whole { write_file(path, contents) }
 
     for (file, harm) in harms.first_items(3) {
       // With an older log, this would make a sound day, which no program could tell from ours.
       if file is :marker and harm is :put_back_older { continue }
-      harm_file(file.path(), harm, older[Int(file)])
+      harm_file(file.path(), harm, older[file.path()])
     }
 
     // And a folder that has lost all its files is a new one.
-    if DayFile.all.all(file => read_file_bytes(file.path()) is none) { return }
+    if DayFile.all.all(file => not day_files().has(file.path())) { return }
     for at, command in commands {
       ran = run_command(command, input: input)
       expect (ran.exit_code, ran.stdout) == (0, answers[at].stdout)
