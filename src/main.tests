@@ -6,20 +6,23 @@ import server/scenarios {
   run_command, set_disk_fault, start_command, write_file,
 }
 
-const positions = "series,account,contracts\nCALL,A,60\nCALL,B,30\nCALL,C,10\nPUT,A,5\n"
+pub const positions = "series,account,contracts\nCALL,A,60\nCALL,B,30\nCALL,C,10\nPUT,A,5\n"
 
-const notices = "notice,series,holder,contracts\nM1,CALL,H,50\nM2,PUT,H,4\n"
+pub const notices = "notice,series,holder,contracts\nM1,CALL,H,50\nM2,PUT,H,4\n"
 
-const longs_header = "series,holder,contracts\n"
+pub const longs_header = "series,holder,contracts\n"
 
 const longs = "{longs_header}PUT,H,5\nCALL,H,70\nCALL,Ann,10\nPUT,Ann,0\n"
 
-const prices_header = "series,type,strike,price\n"
+pub const prices_header = "series,type,strike,price\n"
 
 const prices = "{prices_header}PUT,put,55,50.01\nCALL,call,50,50.01\n"
 
 // Runs the scene on a machine that has the four files above, and no day yet.
-fn with_files(other_programs: concurrent fn(Str) -> u8 = scenarios.no_other_programs, scene: fn()) {
+pub fn with_files(
+  other_programs: concurrent fn(Str) -> u8 = scenarios.no_other_programs,
+  scene: fn(),
+) {
   scenarios.run(
     main,
     autostart: false,
@@ -35,7 +38,7 @@ fn with_files(other_programs: concurrent fn(Str) -> u8 = scenarios.no_other_prog
 }
 
 // Opens the day in the folder "day", and runs these commands before the scene.
-fn with_day(commands: [Str], scene: fn()) {
+pub fn with_day(commands: [Str], scene: fn()) {
   with_files(() => {
     expect run_command("day open positions.csv").stdout == "opened the day with 2 series\n"
     run_all(commands)
@@ -44,66 +47,40 @@ fn with_day(commands: [Str], scene: fn()) {
 }
 
 // Opens the day with these positions, in place of those in positions.csv.
-fn open_day(shorts: Str) {
+pub fn open_day(shorts: Str) {
   expect run_command("day open -", input: shorts).exit_code == 0
 }
 
-fn run_all(commands: [Str]) {
+pub fn run_all(commands: [Str]) {
   for command in commands { _ = output_of(command) }
 }
 
 // Runs a command that has to succeed, with nothing on standard error.
-fn output_of(command: Str) -> Text {
+pub fn output_of(command: Str) -> Text {
   ran = run_command("day {command}")
   expect ran == CommandResult { stdout: ran.stdout }
   ran.stdout
 }
 
-fn expect_refusal(command: Str, reason: Str) {
+pub fn expect_refusal(command: Str, reason: Str) {
   expect run_command("day {command}")
     == CommandResult { exit_code: 1, stderr: "ledger: refused: {reason}\n" }
 }
 
-fn expect_bad_input(command: Str, input: Str, words: Str) {
+pub fn expect_bad_input(command: Str, input: Str, words: Str) {
   ran = run_command("day {command}", input: input)
   expect (ran.exit_code, ran.stdout) == (2, "")
   expect ran.stderr.contains(words)
 }
 
 // All the files in the day's folder, by path.
-fn day_files() -> Map<Text, List<u8>> {
+pub fn day_files() -> Map<Text, List<u8>> {
   main_host().edit_disk(disk => disk.files.filter((path, _) => path.starts_with("day/")))
 }
 
 test "a day's folder has the log's two files and the count of its changes" with scenarios {
   with_day([], () => {
     expect day_files().keys().sorted() == ["day/journal.0", "day/journal.1", "day/started"]
-  })
-}
-
-test "a notice is recorded only if its series has the short interest left" with scenarios {
-  with_day([], () => {
-    expect output_of("record N1 PUT 'Lee, Ann' 3") == "recorded N1\n"
-    expect_refusal(
-      "record N2 PUT H 3",
-      "the notice exceeds the series' remaining short interest of 2",
-    )
-    expect_refusal("record N1 CALL H 1", "an earlier notice has that id")
-    expect_refusal("record N2 OTHER H 1", "the series isn't among the day's positions")
-    expect output_of("record N2 PUT H 2") == "recorded N2\n"
-
-    expect output_of("notices") == """
-      notice,series,holder,contracts,state
-      N1,PUT,"Lee, Ann",3,waiting
-      N2,PUT,H,2,waiting
-
-      """
-    expect output_of("series") == """
-      series,short_interest,assigned,pending,remaining
-      CALL,100,0,0,100
-      PUT,5,0,5,0
-
-      """
   })
 }
 
@@ -117,230 +94,7 @@ test "bad arguments and bad files exit with 2, and open nothing" with scenarios 
   })
 }
 
-test "a file's notices are judged one by one, unless the file is malformed" with scenarios {
-  with_day([], () => {
-    expect run_command("day record-all -", input: "{notices}M3,PUT,H,0\n").exit_code == 2
-    expect output_of("notices") == "notice,series,holder,contracts,state\n"
-
-    ran = run_command("day record-all -", input: "{notices}M3,PUT,H,2\nM1,PUT,H,1\nM4,PUT,H,1\n")
-    expect ran.exit_code == 1
-    expect ran.stdout == """
-      notice,result,reason
-      M1,recorded,
-      M2,recorded,
-      M3,refused,the notice exceeds the series' remaining short interest of 1
-      M1,refused,an earlier notice has that id
-      M4,recorded,
-
-      """
-    expect output_of("series").ends_with("CALL,100,0,50,50\nPUT,5,0,5,0\n")
-  })
-}
-
-test "a file with no header is malformed, even if it has one line or none" with scenarios {
-  with_day([], () => {
-    input = each("M1,CALL,H,50\n", "M1,CALL,H,50\nM2,PUT,H,4\n", "notice,series\n", "")
-    ran = run_command("day record-all -", input: input)
-    expect ran.exit_code == 2 and ran.stdout == ""
-    expect run_command("day record-all -", input: "notice,series,holder,contracts\n")
-      == CommandResult { stdout: "notice,result,reason\n" }
-  })
-}
-
-const seed0_positions = "series,account,contracts\nS,A,450\nS,F,100\nS,Z,450\n"
-
-test "a list that's meant for another command, or that the ledger printed, is the wrong file"
-    with scenarios {
-  with_files(() => {
-    assigned = "account,series,notice,lot,contracts\nA,S,N1,1,21\n"
-    expect_bad_input("open -", assigned, "column \"notice\"")
-    expect_refusal("status", "no day has been opened in this folder")
-    expect run_command("day open -", input: seed0_positions).stdout
-      == "opened the day with 1 series\n"
-
-    saved = day_files()
-    expect_bad_input("longs -", "notice,series,holder,contracts\nN1,S,Ann,6\n", "column \"notice\"")
-    listed = "{no_notices}N1,S,Ann,6,waiting\nN2,S,Bob,20,cancelled by holder\n"
-    expect_bad_input("record-all -", listed, "column \"state\"")
-    expect day_files() == saved
-
-    expect run_command("day record-all -", input: "contracts,holder,series,notice\n50,H,S,N1\n")
-      == CommandResult { stdout: "notice,result,reason\nN1,recorded,\n" }
-  })
-}
-
-test "a file that isn't UTF-8 is refused, since two of its names could be read as one"
-    with scenarios {
-  with_day([], () => {
-    latin_1: [u8] = [0xe9]
-    expect run_command("day record-all -", input: concat([notices, "M3,PUT,Ren", latin_1, ",1\n"]))
-      == CommandResult { exit_code: 2, stderr: "ledger: the input isn't UTF-8\n" }
-  })
-}
-
-const cut_off_input = CommandResult {
-  exit_code: 2,
-  stderr: "ledger: the input doesn't end with a line break, and may be cut off\n",
-}
-
-test "a notice that's cut off isn't recorded, so the whole file can follow" with scenarios {
-  with_day([], () => {
-    cut = "notice,series,holder,contracts\nN1,CALL,Ann,30\nN2,CALL,Bob,1"
-    write_file("cut.csv", cut)
-    expect run_command("day record-all {each("cut.csv", "-")}", input: cut) == cut_off_input
-    expect output_of("notices") == "notice,series,holder,contracts,state\n"
-
-    expect run_command("day record-all -", input: "{cut}0{each("\n", "\r\n")}")
-      == CommandResult { stdout: "notice,result,reason\nN1,recorded,\nN2,recorded,\n" }
-  })
-}
-
-test "longs that are cut off aren't loaded, so the whole file can follow" with scenarios {
-  with_day([], () => {
-    cut = "{longs_header}CALL,Ann,1"
-    expect run_command("day longs -", input: cut) == cut_off_input
-    expect run_command("day longs -", input: "{cut}0\n").exit_code == 0
-  })
-}
-
-test "prices that are cut off expire nothing, so the whole file can follow" with scenarios {
-  with_day(["longs longs.csv", "cutoff"], () => {
-    cut = "{prices_header}PUT,put,55,5"
-    expect run_command("day expire -", input: cut) == cut_off_input
-    expect run_command("day expire -", input: "{cut}6\n") == CommandResult { stdout: no_notices }
-  })
-}
-
-test "a position that's cut off opens no day, so the whole file can follow" with scenarios {
-  with_files(() => {
-    cut = "series,account,contracts\nCALL,A,60\nCALL,B,4"
-    write_file("cut.csv", cut)
-    expect run_command("day open {each("cut.csv", "-")}", input: cut) == cut_off_input
-    expect_refusal("status", "no day has been opened in this folder")
-
-    expect run_command("day open -", input: "{cut}0\n").exit_code == 0
-    expect output_of("series").ends_with("CALL,100,0,0,100\n")
-  })
-}
-
-type Column = Int where 0 <= it <= 3
-type Sizes = List<u16> where it.size <= 2
-
-// The ways that a program may write the same table.
-data Layout { first_column: Column, is_quoted: Bool, has_crlf: Bool }
-
-fn Layout.row(self, cells: [Text]) -> Text {
-  written = cells.map(cell => if @is_quoted { "\"{cell}\"" } else { cell })
-  first = @first_column % written.size
-  (written[first..] + written[..first]).join(",") + if @has_crlf { "\r\n" } else { "\n" }
-}
-
-test "wherever an input is cut inside a row, it's rejected and changes nothing" (
-  is_positions: Bool,
-  is_piped: Bool,
-  layout: Layout,
-  sizes: Sizes,
-) with scenarios {
-  var rows: List<List<Text>> = if is_positions {
-    [["series", "account", "contracts"], ["CALL", "Zoë", "10"]]
-  } else {
-    [["notice", "series", "holder", "contracts"], ["M", "CALL", "Zoë", "10"]]
-  }
-
-  for at, size in sizes {
-    rows.push(
-      if is_positions {
-        ["CALL", "A{at}", "{size}"]
-      } else {
-        ["M{at}", "CALL", "H", "{size % 45 + 1}"]
-      }
-    )
-  }
-
-  source = if is_piped { "-" } else { "in.csv" }
-  command = if is_positions { "day open {source}" } else { "day record-all {source}" }
-  with_files(() => {
-    if not is_positions { open_day(positions) }
-    before = day_files()
-
-    var whole = List<u8>(), messages = Set<Text>()
-    for cells in rows {
-      row = layout.row(cells)
-      for size in 1..row.size {
-        cut = concat([whole, row.bytes[..size]])
-        write_file("in.csv", cut)
-        ran = run_command(command, input: cut)
-        expect (ran.exit_code, ran.stdout) == (2, "")
-        messages.add(ran.stderr)
-      }
-
-      whole.extend(row)
-    }
-
-    expect day_files() == before
-    expect messages.keys() == [cut_off_input.stderr]
-    write_file("in.csv", whole)
-    expect run_command(command, input: whole).exit_code == 0
-  })
-}
-
-// Each command that reads a file, with a good file's header and row, and the commands that have to
-// come between the opening and it.
-table Input | command: Str   | header: Str                      | row: Str        | earlier: [Str] {
-  positions | "open -"       | "series,account,contracts"       | "CALL,A,60"     | []
-  longs     | "longs -"      | "series,holder,contracts"        | "CALL,H,70"     | []
-  notices   | "record-all -" | "notice,series,holder,contracts" | "M1,CALL,H,50"  | []
-  prices    | "expire -"     | "series,type,strike,price"       | "CALL,call,5,6" | ["longs longs.csv", "cutoff"]
-}
-
-// Columns of the ledger's other files and lists, near misses, and one with no name.
-const other_columns: List<Text> = [
-  "notice", "account", "holder", "series", "state", "lot", "kind", "Series", "contracts ", " ", "",
-]
-
-test "a file is taken only if its header has just the command's own columns" (
-  input: Input,
-  layout: Layout,
-  extras: List<(u8, Column)>,
-  has_row: Bool,
-) with scenarios {
-  own_header = input.header.split(',').map(name => copy name)
-  own_row = input.row.split(',').map(cell => copy cell)
-  var header = copy own_header, row = copy own_row, added = List<Text>()
-  for (choice, at) in extras.first_items(3) {
-    name = other_columns[Int(choice) % other_columns.size]
-    header.insert(at, name)
-    row.insert(at, "")
-    added.push(name)
-  }
-
-  with_files(() => {
-    if input is not :positions { open_day(positions) }
-    run_all(input.earlier)
-    if not added.is_empty() {
-      before = day_files()
-      text = layout.row(header) + if has_row { layout.row(row) } else { "" }
-      ran = run_command("day {input.command}", input: text)
-      expect (ran.exit_code, ran.stdout) == (2, "")
-      expect added.any(
-        name => ran.stderr.contains(if name.is_empty() { "no name" } else { "column \"{name}\"" })
-      )
-      expect day_files() == before
-    }
-
-    mended = layout.row(own_header) + layout.row(own_row)
-    expect run_command("day {input.command}", input: mended).exit_code == 0
-  })
-}
-
-test "record-all exits with 1 wherever the refused notice is" with scenarios {
-  refused = each(0..4)
-  rows = List.filled_by(4, at => "M{at},CALL,H,{if at == refused { 101 } else { 1 }}\n")
-  with_day([], () => {
-    input = "notice,series,holder,contracts\n{rows.join("")}"
-    expect run_command("day record-all -", input: input).exit_code == 1
-  })
-}
+pub const seed0_positions = "series,account,contracts\nS,A,450\nS,F,100\nS,Z,450\n"
 
 test "assignments are sorted and filtered by exact names, which are printed as given"
     with scenarios {
@@ -617,7 +371,7 @@ test "after the cutoff or the close, an instruction can only be repeated" with s
   })
 }
 
-const no_notices = "notice,series,holder,contracts,state\n"
+pub const no_notices = "notice,series,holder,contracts,state\n"
 
 test "an expiry day exercises what's in the money, and neither exercised nor declined"
     with scenarios {
