@@ -12,11 +12,11 @@ pub const notices = "notice,series,holder,contracts\nM1,CALL,H,50\nM2,PUT,H,4\n"
 
 pub const longs_header = "series,holder,contracts\n"
 
-const longs = "{longs_header}PUT,H,5\nCALL,H,70\nCALL,Ann,10\nPUT,Ann,0\n"
+pub const longs = "{longs_header}PUT,H,5\nCALL,H,70\nCALL,Ann,10\nPUT,Ann,0\n"
 
 pub const prices_header = "series,type,strike,price\n"
 
-const prices = "{prices_header}PUT,put,55,50.01\nCALL,call,50,50.01\n"
+pub const prices = "{prices_header}PUT,put,55,50.01\nCALL,call,50,50.01\n"
 
 // Runs the scene on a machine that has the four files above, and no day yet.
 pub fn with_files(
@@ -245,291 +245,7 @@ test "a lot whose notices were all cancelled assigns nothing" with scenarios {
   })
 }
 
-fn exceeds_long(unexercised: Int) -> Text {
-  "the notice exceeds the holder's unexercised long position of {unexercised}"
-}
-
-test "once longs are loaded, a holder can exercise only what they have left" with scenarios {
-  with_day(["record N1 CALL Ann 6", "publish s", "draw 1"], () => {
-    expect_refusal("holders", "no long positions have been loaded")
-    expect output_of("longs longs.csv") == "loaded long positions in 2 series\n"
-    expect_refusal("record N2 CALL Ann 5", exceeds_long(4))
-    expect_refusal("record N2 PUT Ann 1", exceeds_long(0))
-    expect_refusal("record N2 CALL Dee 1", exceeds_long(0))
-
-    // The other reasons come first.
-    expect_refusal("record N1 CALL Ann 5", "an earlier notice has that id")
-    expect_refusal("record N2 OTHER Ann 5", "the series isn't among the day's positions")
-    expect_refusal(
-      "record N2 CALL Ann 95",
-      "the notice exceeds the series' remaining short interest of 94",
-    )
-
-    // A repeat exercises nothing more, and a cancellation gives its contracts back once.
-    for _ in 0..2 { _ = output_of("record N2 CALL Ann 4") }
-    expect_refusal("record N3 CALL Ann 1", exceeds_long(0))
-    for _ in 0..2 { _ = output_of("withdraw N2") }
-    _ = output_of("record N3 CALL Ann 3")
-    expect output_of("holders") == """
-      series,holder,long,exercised,declined
-      CALL,Ann,10,9,0
-      CALL,H,70,0,0
-      PUT,Ann,0,0,0
-      PUT,H,5,0,0
-
-      """
-  })
-}
-
-test "longs that don't fit the day are refused by their series, and others can follow"
-    with scenarios {
-  with_day(["record N1 PUT H 2", "record N2 PUT H 1", "record N3 CALL Dee 1", "cancel N3"], () => {
-    too_many = "the long positions in CALL add up to more than its opening short interest"
-    exercised = "a holder has already exercised more of PUT than they're long"
-    for (rows, reason) in [
-      ("PUT,H,6\nNEW,H,0\n", "the series NEW isn't among the day's positions"),
-      ("PUT,H,3\nCALL,H,100\nCALL,Ann,1\n", too_many[..]),
-      ("PUT,H,3\nCALL,H,{Int.max_value()}\nCALL,Ann,{Int.max_value()}\n", too_many[..]),
-      ("PUT,H,2\nPUT,Ann,3\n", exercised[..]),
-      ("PUT,Ann,5\n", exercised[..]),
-      ("CALL,H,100\n", exercised[..]),
-    ] {
-      write_file("other.csv", "{longs_header}{rows}")
-      expect_refusal("longs other.csv", reason)
-    }
-
-    expect run_command("day longs -", input: "{longs_header}PUT,H,3\nPUT,Ann,2\n")
-      == CommandResult { stdout: "loaded long positions in 1 series\n" }
-    expect_refusal("record N4 CALL H 1", exceeds_long(0))
-  })
-}
-
-test "longs are loaded once, before the cutoff, and can always be repeated" with scenarios {
-  with_day(["longs longs.csv"], () => {
-    write_file("same.csv", "{longs_header}CALL,Ann,10\nPUT,Ann,0\nCALL,H,70\nPUT,H,5\n")
-    for (command, reason) in [
-      ("record N1 PUT H 1", "other long positions have already been loaded"),
-      ("cutoff", "the cutoff has passed"),
-      ("cancel N1", "the cutoff has passed"),
-      ("close", "the day is closed"),
-    ] {
-      _ = output_of(command)
-      saved = day_files()
-      expect output_of("longs same.csv") == "loaded long positions in 2 series\n"
-      for other in [
-        longs.replace("70", "71"),
-        longs.replace("PUT,Ann,0\n", ""),
-        longs.replace("PUT,Ann", "PUT,Bob"),
-        "{longs}PUT,Bob,0\n",
-        "{longs_header}CALL,Ann,10\nCALL,H,70\n",
-      ] {
-        write_file("other.csv", other)
-        expect_refusal("longs other.csv", reason)
-      }
-
-      expect day_files() == saved
-    }
-  })
-}
-
-test "an instruction to decline replaces the last one, and never blocks a notice" with scenarios {
-  with_day(["longs longs.csv", "record N1 CALL Ann 6"], () => {
-    expect output_of("decline CALL Ann 10") == "Ann declines 10 in CALL\n"
-    _ = output_of("record N2 CALL Ann 4")
-    expect output_of("holders").contains("CALL,Ann,10,10,10\nCALL,H,70,0,0\n")
-    for contracts in [3, 0] {
-      expect output_of("decline CALL Ann {contracts}") == "Ann declines {contracts} in CALL\n"
-      expect output_of("holders").contains("CALL,Ann,10,10,{contracts}\n")
-    }
-  })
-}
-
-test "only a listed holder can decline, and no more than they're long" with scenarios {
-  with_day([], () => {
-    expect_refusal("decline CALL Ann 0", "no long positions have been loaded")
-    _ = output_of("longs longs.csv")
-    for rest in ["CALL Dee 0", "CALL ann 1", "OTHER Ann 0"] {
-      expect_refusal("decline {rest}", "the long positions don't list that holder in that series")
-    }
-
-    too_many = "the instruction exceeds the holder's long position of"
-    expect_refusal("decline CALL Ann 11", "{too_many} 10")
-    expect_refusal("decline PUT Ann 1", "{too_many} 0")
-    expect output_of("decline PUT Ann 0") == "Ann declines 0 in PUT\n"
-    expect run_command("day decline CALL Ann -1").exit_code == 2
-  })
-}
-
-test "after the cutoff or the close, an instruction can only be repeated" with scenarios {
-  (command, reason) = each(("cutoff", "the cutoff has passed"), ("close", "the day is closed"))
-  with_day(["longs longs.csv", "decline CALL Ann 2", "decline CALL Ann 3", command], () => {
-    saved = day_files()
-    expect output_of("decline CALL Ann 3") == "Ann declines 3 in CALL\n"
-    expect output_of("decline CALL H 0") == "H declines 0 in CALL\n"
-    for rest in ["Ann 2", "Ann 0", "H 3", "Dee 0"] { expect_refusal("decline CALL {rest}", reason) }
-    expect day_files() == saved
-  })
-}
-
 pub const no_notices = "notice,series,holder,contracts,state\n"
-
-test "an expiry day exercises what's in the money, and neither exercised nor declined"
-    with scenarios {
-  with_files(() => {
-    write_file(
-      "positions.csv",
-      """
-        series,account,contracts
-        XYZ-C50,A,60
-        XYZ-C50,B,40
-        XYZ-P55,A,20
-        XYZ-C55,B,9
-        ABC-P10,B,8
-
-        """,
-    )
-    expect run_command("day open positions.csv").stdout == "opened the day with 4 series\n"
-    expect run_command("day longs -", input: """
-      series,holder,contracts
-      XYZ-P55,Bob,12
-      XYZ-C50,Cy,30
-      XYZ-C50,Bob,60
-      XYZ-C50,Ann,10
-      XYZ-P55,Ann,0
-      XYZ-C55,Cy,9
-      ABC-P10,Ann,8
-
-      """)
-      == CommandResult { stdout: "loaded long positions in 4 series\n" }
-    ran = run_command("day record-all -", input: """
-      notice,series,holder,contracts
-      N1,XYZ-C50,Ann,6
-      N2,XYZ-C50,Ann,5
-      N3,XYZ-C50,Dee,1
-      N4,XYZ-C50,Ann,95
-      auto-2,XYZ-C50,Cy,30
-
-      """)
-    expect ran.exit_code == 1
-    expect ran.stdout == """
-      notice,result,reason
-      N1,recorded,
-      N2,refused,the notice exceeds the holder's unexercised long position of 4
-      N3,refused,the notice exceeds the holder's unexercised long position of 0
-      N4,refused,the notice exceeds the series' remaining short interest of 94
-      auto-2,recorded,
-
-      """
-    expect output_of("decline XYZ-C50 Bob 5") == "Bob declines 5 in XYZ-C50\n"
-
-    closing = """
-      series,type,strike,price
-      XYZ-P55,put,55,50.01
-      XYZ-C50,call,50,50.01
-      XYZ-C55,call,55,50.01
-      ABC-P10,put,10,9.9901
-
-      """
-    expect run_command("day expire -", input: closing)
-      == CommandResult { exit_code: 1, stderr: "ledger: refused: the cutoff hasn't passed yet\n" }
-    expect output_of("cutoff") == "the cutoff has passed\n"
-    made = """
-      notice,series,holder,contracts,state
-      auto-1,XYZ-C50,Ann,4,waiting
-      auto-3,XYZ-C50,Bob,55,waiting
-      auto-4,XYZ-P55,Bob,12,waiting
-
-      """
-    expect run_command("day expire -", input: closing) == CommandResult { stdout: made }
-    expect output_of("holders") == """
-      series,holder,long,exercised,declined
-      ABC-P10,Ann,8,0,0
-      XYZ-C50,Ann,10,10,0
-      XYZ-C50,Bob,60,55,5
-      XYZ-C50,Cy,30,30,0
-      XYZ-C55,Cy,9,0,0
-      XYZ-P55,Ann,0,0,0
-      XYZ-P55,Bob,12,12,0
-
-      """
-  })
-}
-
-test "automatic notices wait for the next lot, and a repeat shows them as they stand"
-    with scenarios {
-  earlier = [
-    "longs longs.csv",
-    "record auto-1 CALL H 9",
-    "record N1 CALL Ann 6",
-    "publish s",
-    "cutoff",
-  ]
-  with_day(earlier, () => {
-    _ = output_of("cancel auto-1")
-    rows = ["auto-2,CALL,Ann,4", "auto-3,CALL,H,70", "auto-4,PUT,H,5"]
-    expect output_of("expire prices.csv")
-      == no_notices + rows.map(row => "{row},waiting\n").join("")
-    expect not output_of("draw 1").contains("auto")
-    expect_refusal("withdraw auto-2", "the cutoff has passed")
-    expect_refusal("close", "some notices are neither assigned nor cancelled")
-
-    write_file("same.csv", "{prices_header}CALL,call,50.00,050.0100\nPUT,put,55.0,50.01\n")
-    for (command, state) in [
-      ("cancel auto-2", "waiting"),
-      ("publish t", "pending in lot 2"),
-      ("draw 2", "assigned in lot 2"),
-      ("close", "assigned in lot 2"),
-    ] {
-      _ = output_of(command)
-      saved = day_files()
-      expect output_of("expire same.csv")
-        == "{no_notices}{rows[0]},cancelled by desk\n{rows[1]},{state}\n{rows[2]},{state}\n"
-      expect day_files() == saved
-    }
-
-    expect output_of("verify") == "lot 1 matches its seed\nlot 2 matches its seed\n"
-  })
-}
-
-test "expiry needs longs, the cutoff, a day that isn't closed and series that it has"
-    with scenarios {
-  (earlier, reason) = each<([Str], Str)>(
-    (["status"], "no long positions have been loaded"),
-    (["cutoff"], "no long positions have been loaded"),
-    (["longs longs.csv"], "the cutoff hasn't passed yet"),
-    (["longs longs.csv", "cutoff", "close"], "the day is closed"),
-    (["longs longs.csv", "cutoff"], "the series NEW isn't among the day's positions"),
-    (
-      ["longs longs.csv", "cutoff", "expire prices.csv"],
-      "the series NEW isn't among the day's positions",
-    ),
-  )
-  with_day(earlier, () => {
-    saved = day_files()
-    write_file("other.csv", "{prices}NEW,call,9,1\n")
-    expect_refusal("expire other.csv", reason)
-    expect day_files() == saved
-  })
-}
-
-test "a day expires once, even if that made no notice" with scenarios {
-  with_day(["longs longs.csv", "decline PUT H 5", "cutoff"], () => {
-    first = "{prices_header}PUT,put,55,50\n"
-    expect run_command("day expire -", input: first) == CommandResult { stdout: no_notices }
-    for rows in [
-      "PUT,put,55,50.0001\n",
-      "PUT,put,56,50\n",
-      "PUT,call,55,50\n",
-      "CALL,put,55,50\n",
-      "PUT,put,55,50\nCALL,call,1,50\n",
-    ] {
-      write_file("other.csv", "{prices_header}{rows}")
-      expect_refusal("expire other.csv", "the day has already expired with other values")
-    }
-
-    expect output_of("notices") == no_notices
-  })
-}
 
 test "an amended notice counts at its new size, as a repeat and in the draw" with scenarios {
   with_files(() => {
