@@ -5,6 +5,7 @@ import server/scenarios {
   CommandResult, check_all_or_nothing, check_concurrent, main_host, power_loss, remove_file,
   run_command, set_disk_fault, start_command, write_file,
 }
+import ./scenes/amendments { lot_published }
 
 pub const positions = "series,account,contracts\nCALL,A,60\nCALL,B,30\nCALL,C,10\nPUT,A,5\n"
 
@@ -153,13 +154,6 @@ test "a mistyped account, or a lot that isn't drawn, has no list" with scenarios
   })
 }
 
-test "only a published lot's own number draws it" with scenarios {
-  with_day(["record N1 CALL H 20", "publish s"], () => {
-    expect_refusal("draw {each(-1, 0, 2)}", "that lot hasn't been published")
-    expect output_of("status").ends_with("lot 1 is published, with seed s\n")
-  })
-}
-
 test "a folder that can't be made exits with 3" with scenarios {
   with_files(() => {
     expect run_command("notices.csv/day open positions.csv").exit_code == 3
@@ -220,222 +214,7 @@ test "a whole day, in two lots" with scenarios {
   })
 }
 
-test "a publish that's retried after its draw starts no other lot" with scenarios {
-  with_day(["record N1 CALL Ann 30", "publish 8f3a61", "draw 1"], () => {
-    expect_refusal("publish 8f3a61", "no notices are waiting for a lot")
-    _ = output_of("record N2 CALL Bob 10")
-    expect_refusal("publish 8f3a61", "lot 1 already has that seed")
-    expect output_of("notices").ends_with("N2,CALL,Bob,10,waiting\n")
-
-    expect output_of("publish 8F3A61") == "published lot 2 with seed 8F3A61\n"
-    _ = output_of("record N3 CALL Cy 1")
-    expect_refusal("publish 8f3a61", "the published lot has to be drawn first")
-  })
-}
-
-test "a lot whose notices were all cancelled assigns nothing" with scenarios {
-  with_day(["record N1 PUT H 1", "record N2 PUT H 1", "publish s", "cutoff", "cancel N1"], () => {
-    expect output_of("notices").ends_with("1,cancelled by desk\nN2,PUT,H,1,pending in lot 1\n")
-    _ = output_of("cancel N2")
-    for command in ["draw 1", "assignments --lot 1"] {
-      expect output_of(command) == "account,series,notice,lot,contracts\n"
-    }
-
-    _ = output_of("close")
-  })
-}
-
 pub const no_notices = "notice,series,holder,contracts,state\n"
-
-test "an amended notice counts at its new size, as a repeat and in the draw" with scenarios {
-  with_files(() => {
-    shorts = "series,account,contracts\nXYZ-C50,A,60\nXYZ-C50,B,40\nXYZ-P45,A,20\n"
-    write_file("positions.csv", shorts)
-    expect run_command("day open positions.csv").stdout == "opened the day with 2 series\n"
-    header = "notice,series,holder,contracts\n"
-    expect run_command(
-      "day record-all -",
-      input: "{header}N1,XYZ-C50,Ann,30\nN2,XYZ-C50,Bob,50\nN3,XYZ-P45,Bob,4\n",
-    )
-      == CommandResult {
-        stdout: "notice,result,reason\nN1,recorded,\nN2,recorded,\nN3,recorded,\n",
-      }
-
-    expect output_of("amend N1 25") == "amended N1 to 25\n"
-    expect output_of("amend N3 9") == "amended N3 to 9\n"
-
-    ran = run_command(
-      "day record-all -",
-      input: "{header}N1,XYZ-C50,Ann,25\nN1,XYZ-C50,Ann,30\nN4,XYZ-C50,Cy,22\n",
-    )
-    expect ran.exit_code == 1
-    expect ran.stdout == """
-      notice,result,reason
-      N1,recorded,
-      N1,refused,an earlier notice has that id
-      N4,recorded,
-
-      """
-    expect output_of("publish 8f3a61") == "published lot 1 with seed 8f3a61\n"
-    expect output_of("draw 1") == """
-      account,series,notice,lot,contracts
-      A,XYZ-C50,N1,1,15
-      A,XYZ-C50,N2,1,28
-      A,XYZ-C50,N4,1,14
-      A,XYZ-P45,N3,1,9
-      B,XYZ-C50,N1,1,10
-      B,XYZ-C50,N2,1,22
-      B,XYZ-C50,N4,1,8
-
-      """
-    expect_refusal("amend N1 20", "the notice has been assigned")
-  })
-}
-
-test "an increase has to fit the short interest that's neither assigned nor pending"
-    with scenarios {
-  with_day(
-    ["record N1 CALL H 20", "publish s", "draw 1", "record N2 CALL H 30", "record N3 CALL H 40"],
-    () => {
-      too_many = "the increase exceeds the series' remaining short interest of"
-      saved = day_files()
-      for size in [41, Int.max_value()] { expect_refusal("amend N2 {size}", "{too_many} 10") }
-      expect day_files() == saved
-
-      _ = output_of("amend N2 40")
-      expect_refusal("amend N3 41", "{too_many} 0")
-      run_all(["amend N2 1", "amend N3 79"])
-      expect output_of("series").contains("CALL,100,20,80,0\n")
-    },
-  )
-}
-
-test "an increase has to fit the holder's long position, and expiry exercises the rest"
-    with scenarios {
-  with_day(
-    ["record N1 CALL Ann 50", "amend N1 6", "longs longs.csv", "record N2 CALL Ann 3"],
-    () => {
-      saved = day_files()
-      expect_refusal(
-        "amend N1 8",
-        "the increase exceeds the holder's unexercised long position of 1",
-      )
-      expect_refusal(
-        "amend N1 98",
-        "the increase exceeds the series' remaining short interest of 91",
-      )
-      expect day_files() == saved
-
-      // An instruction to decline doesn't block it.
-      run_all(["decline CALL Ann 2", "amend N1 7"])
-      expect output_of("holders").contains("CALL,Ann,10,10,2\n")
-      run_all(["amend N1 1", "amend N2 4", "cutoff"])
-      expect output_of("expire prices.csv").starts_with("{no_notices}auto-1,CALL,Ann,3,waiting\n")
-    },
-  )
-}
-
-test "only a pending notice can be amended, and to no less than 1" with scenarios {
-  with_day(
-    ["record N1 PUT H 1", "record N2 PUT H 2", "amend N2 3", "{each("withdraw", "cancel")} N2"],
-    () => {
-      saved = day_files()
-      for size in ["0", "-1", "1.5", ""] {
-        expect run_command("day amend N1 {size}").exit_code == 2
-      }
-
-      expect_refusal("amend n1 1", "there's no notice with that id")
-      for size in [2, 3, 9] {
-        expect_refusal("amend N2 {size}", "the notice has been cancelled")
-      }
-
-      expect day_files() == saved
-      expect output_of("series").ends_with("PUT,5,0,1,4\n")
-    },
-  )
-}
-
-test "once it's too late to amend a notice, its latest size can still be repeated" with scenarios {
-  with_day(["record N1 CALL H 30", "amend N1 20", "amend N1 25", "publish s"], () => {
-    (later, reason) = each<([Str], Str)>(
-      (["status"], lot_published),
-      (["draw 1"], "the notice has been assigned"),
-      (["cutoff"], "the cutoff has passed"),
-      (["draw 1", "cutoff"], "the cutoff has passed"),
-      (["draw 1", "close"], "the day is closed"),
-    )
-    run_all(later)
-    saved = day_files()
-    expect output_of("amend N1 25") == "amended N1 to 25\n"
-    for size in [20, 30] { expect_refusal("amend N1 {size}", reason) }
-    expect day_files() == saved
-  })
-}
-
-test "a published lot is the reason only for a notice that's still pending in it" with scenarios {
-  with_day(["longs longs.csv", "record N1 CALL Ann 6", "publish s"], () => {
-    expect_refusal("amend N1 11", lot_published)  // That's also more than she's long.
-    expect_refusal("amend N2 1", "there's no notice with that id")
-    expect output_of("withdraw N1") == "cancelled N1\n"
-    expect_refusal("amend N1 5", "the notice has been cancelled")
-  })
-}
-
-const lot_published = "the notice's lot has been published"
-
-test "a holder who knows the seed can't steer the draw" with scenarios {
-  with_files(() => {
-    open_day(seed0_positions)
-    _ = output_of("record N1 S H 50")
-    expect output_of("publish seed0") == "published lot 1 with seed seed0\n"
-    saved = day_files()
-    for size in [19, 51, 1001] { expect_refusal("amend N1 {size}", lot_published) }
-    expect output_of("amend N1 50") == "amended N1 to 50\n"
-    expect day_files() == saved
-
-    // A notice that waits for the next lot has no seed yet.
-    run_all(["record N2 S H 5", "amend N2 6"])
-    expect output_of("draw 1")
-      == "account,series,notice,lot,contracts\nA,S,N1,1,21\nF,S,N1,1,4\nZ,S,N1,1,25\n"
-  })
-}
-
-// Another program, which ignores the seed and gives all of N1 to one account.
-fn rig_the_lot(_name: Str) -> u8 {
-  _ = journal.update(queue.join("day"), (edit change) => {
-    change.apply(:assign("N1", Map.of_pairs([("B", 20)])))
-    change.apply(:end_lot)
-  }) catch _ {
-    return 1
-  }
-
-  0
-}
-
-test "verify finds a lot that was rigged" with scenarios {
-  with_files(other_programs: rig_the_lot, () => {
-    open_day(positions)
-    run_all(["record N1 CALL H 20", "publish s"])
-    expect output_of("verify") == "no lot has been drawn\n"
-
-    expect run_command("", program: "rigged").exit_code == 0
-    expect run_command("day verify")
-      == CommandResult { exit_code: 4, stdout: "lot 1 DOESN'T match its seed\n" }
-  })
-}
-
-test "verify fails for one rigged lot among honest ones" with scenarios {
-  with_files(other_programs: rig_the_lot, () => {
-    open_day(positions)
-    run_all(["record N0 PUT H 1", "publish s", "draw 1", "record N1 CALL H 20", "publish t"])
-    expect run_command("", program: "rigged").exit_code == 0
-    run_all(["record N2 CALL H 9", "publish u", "draw 3"])
-    expect run_command("day verify") == CommandResult {
-      exit_code: 4,
-      stdout: "lot 1 matches its seed\nlot 2 DOESN'T match its seed\nlot 3 matches its seed\n",
-    }
-  })
-}
 
 // Puts an earlier release's files in the folder "day" before the scene.
 fn with_golden_day(files: [(Str, [u8])], scene: fn()) {
