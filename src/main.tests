@@ -2,8 +2,7 @@
 import csv
 import sim
 import server/scenarios {
-  CommandResult, check_all_or_nothing, check_concurrent, main_host, power_loss, remove_file,
-  run_command, set_disk_fault, start_command, write_file,
+  CommandResult, main_host, power_loss, remove_file, run_command, start_command, write_file,
 }
 
 pub const positions = "series,account,contracts\nCALL,A,60\nCALL,B,30\nCALL,C,10\nPUT,A,5\n"
@@ -153,12 +152,6 @@ test "a mistyped account, or a lot that isn't drawn, has no list" with scenarios
   })
 }
 
-test "a folder that can't be made exits with 3" with scenarios {
-  with_files(() => {
-    expect run_command("notices.csv/day open positions.csv").exit_code == 3
-  })
-}
-
 test "a whole day, in two lots" with scenarios {
   with_day(["record N1 CALL Ann 20", "record N2 PUT Bob 5", "record N3 CALL Cy 7"], () => {
     expect_refusal("draw 1", "that lot hasn't been published")
@@ -215,100 +208,25 @@ test "a whole day, in two lots" with scenarios {
 
 pub const no_notices = "notice,series,holder,contracts,state\n"
 
-const reads: List<Text> = ["day status", "day notices", "day assignments", "day series"]
+pub const reads: List<Text> = ["day status", "day notices", "day assignments", "day series"]
 
 // These may be refused, as a day needn't have longs.
-const all_reads: List<Text> = reads + ["day holders"]
+pub const all_reads: List<Text> = reads + ["day holders"]
 
 // Each command that writes, with the commands that have to come before it.
-table Write  | command: Str             | earlier: [Str] {
-  longs      | "longs longs.csv"        | ["record N1 CALL H 20"]
-  record     | "record N2 CALL H 9"     | ["record N1 CALL H 20"]
-  record_all | "record-all notices.csv" | ["record N1 CALL H 20"]
-  amend      | "amend N1 25"            | ["longs longs.csv", "record N1 CALL H 20"]
-  decline    | "decline CALL H 5"       | ["longs longs.csv"]
-  withdraw   | "withdraw N1"            | ["record N1 CALL H 20", "publish s"]
-  cancel     | "cancel N1"              | ["record N1 CALL H 20", "cutoff"]
-  publish    | "publish s"              | ["record N1 CALL H 20"]
-  draw       | "draw 1"                 | ["record N1 CALL H 20", "record N2 PUT H 2", "publish s"]
-  cutoff     | "cutoff"                 | ["record N1 CALL H 20"]
-  expire     | "expire prices.csv"      | ["longs longs.csv", "cutoff"]
-  close      | "close"                  | ["record N1 CALL H 20", "publish s", "draw 1"]
-}
-
-test "a command that's run again prints the same, and changes nothing" with scenarios {
-  write = each(Write.all)
-  with_day(write.earlier, () => {
-    first = output_of(write.command)
-    state = all_reads.map(command => run_command(command))
-    expect output_of(write.command) == first
-    _ = output_of("open positions.csv")
-    expect all_reads.map(command => run_command(command)) == state
-  })
-}
-
-test "a closed day answers a repeat as before, and refuses anything new" with scenarios {
-  repeatable = ["open positions.csv", "record N1 CALL H 20", "record-all notices.csv"]
-  with_day(["record N2 CALL H 1"], () => {
-    var answers = Map.of(repeatable, command => (command, output_of(command)))
-    answers["withdraw N2"] = output_of("withdraw N2")
-    _ = output_of("publish s")
-    for command in ["draw 1", "close"] { answers[command] = output_of(command) }
-
-    state = all_reads.map(command => run_command(command))
-    for command, answer in answers { expect output_of(command) == answer }
-    expect output_of("cutoff") == "the cutoff has passed\n"
-    for command in ["record N3 CALL H 1", "withdraw N1", "cancel N1", "publish s"] {
-      expect_refusal(command, "the day is closed")
-    }
-
-    expect all_reads.map(command => run_command(command)) == state
-  })
-}
-
-test "what only looks like a repeat is refused" with scenarios {
-  with_day(["record N1 CALL H 20", "record N2 CALL H 1", "withdraw N2", "publish s"], () => {
-    expect_refusal("record N1 CALL H 21", "an earlier notice has that id")
-    expect_refusal("record N1 CALL Other 20", "an earlier notice has that id")
-    expect_refusal("record N2 CALL H 1", "an earlier notice has that id")
-    expect_refusal("publish t", "the published lot has to be drawn first")
-    for other in [
-      positions.replace("60", "61"),
-      positions.replace("PUT,A,5\n", ""),
-      positions.replace("PUT", "NEW"),
-      "{positions}NEW,A,1\n",
-      "{positions}PUT,B,0\n",
-    ] {
-      expect run_command("day open -", input: other).stderr.contains("with other positions")
-    }
-  })
-}
-
-test "a command whose output is lost exits with 3, and prints it when it's run again"
-    with scenarios {
-  write = each(Write.all)
-  with_day(write.earlier, () => {
-    process = start_command("day {write.command}")
-    process.close_output()
-    expect process.wait_for_exit(10s) == 3
-    expect process.stderr().starts_with("ledger: the command was done, but its output was lost")
-
-    state = all_reads.map(command => run_command(command))
-    expect not output_of(write.command).is_empty()
-    expect all_reads.map(command => run_command(command)) == state
-  })
-}
-
-test "a command that the disk fails exits with 3, and confirms nothing" with scenarios {
-  write = each(Write.all)
-  with_day(write.earlier, () => {
-    set_disk_fault(each(scenarios.DiskFault.error, scenarios.DiskFault.full))
-    ran = run_command("day {write.command}")
-    expect ran.exit_code == 3 and ran.stdout == ""
-
-    set_disk_fault(:ok)
-    expect run_command("day {write.command}").exit_code == 0
-  })
+pub table Write | command: Str             | earlier: [Str] {
+  longs         | "longs longs.csv"        | ["record N1 CALL H 20"]
+  record        | "record N2 CALL H 9"     | ["record N1 CALL H 20"]
+  record_all    | "record-all notices.csv" | ["record N1 CALL H 20"]
+  amend         | "amend N1 25"            | ["longs longs.csv", "record N1 CALL H 20"]
+  decline       | "decline CALL H 5"       | ["longs longs.csv"]
+  withdraw      | "withdraw N1"            | ["record N1 CALL H 20", "publish s"]
+  cancel        | "cancel N1"              | ["record N1 CALL H 20", "cutoff"]
+  publish       | "publish s"              | ["record N1 CALL H 20"]
+  draw          | "draw 1"                 | ["record N1 CALL H 20", "record N2 PUT H 2", "publish s"]
+  cutoff        | "cutoff"                 | ["record N1 CALL H 20"]
+  expire        | "expire prices.csv"      | ["longs longs.csv", "cutoff"]
+  close         | "close"                  | ["record N1 CALL H 20", "publish s", "draw 1"]
 }
 
 test "a damaged journal stops every command with 3, and is left as it was" with scenarios {
@@ -386,103 +304,6 @@ test "a copy that stopped before its last file doesn't pass for a whole day, or 
       expect ran.exit_code == 3 and ran.stdout == ""
     }
   })
-}
-
-test "whatever fails, a command is done in full or not at all" with scenarios {
-  set_time_limit(120s)
-  write = each(Write.all)
-  with_day(write.earlier, () => {
-    check_all_or_nothing("day {write.command}", reads: all_reads)
-  })
-}
-
-test "whatever fails, a day is opened in full or not at all" with scenarios {
-  with_files(() => check_all_or_nothing("day open positions.csv", reads: reads))
-}
-
-test "two commands at once act as if one ran after the other" with scenarios {
-  set_time_limit(120s)
-
-  // The two notices can't both fit, and N1 can't be both drawn and withdrawn.
-  (first, second) = each(
-    ("record N2 CALL H 50", "record N3 CALL H 50"),
-    ("record-all notices.csv", "record N3 CALL H 50"),
-    ("draw 1", "withdraw N1"),
-    ("withdraw N1", "draw 1"),
-    ("draw 1", "draw 1"),
-    ("draw 1", "assignments"),
-    ("draw 1", "verify"),
-    ("cutoff", "withdraw N1"),
-    ("cutoff", "record N2 CALL H 1"),
-    ("record N2 CALL H 1", "record N2 CALL Other 1"),
-  )
-  with_day(["record N1 CALL H 20", "publish s"], () => {
-    check_concurrent("day {first}", "day {second}", reads: all_reads)
-  })
-}
-
-test "a seed or the close takes its turn with another command" with scenarios {
-  set_time_limit(120s)
-  (earlier, first, second) = each<([Str], Str, Str)>(
-    (["record N1 CALL H 20"], "publish s", "publish t"),
-    (["record N1 CALL H 20"], "publish s", "record N2 CALL H 1"),
-    (["record N1 CALL H 20", "publish s", "record N2 CALL H 1"], "draw 1", "publish s"),
-    (["record N1 CALL H 20", "withdraw N1"], "close", "record N2 CALL H 1"),
-  )
-  with_day(earlier, () => {
-    check_concurrent("day {first}", "day {second}", reads: all_reads)
-  })
-}
-
-test "longs and instructions take their turn with other commands" with scenarios {
-  set_time_limit(120s)
-  (earlier, first, second) = each<([Str], Str, Str)>(
-    (["record N1 CALL H 20"], "longs longs.csv", "record N2 CALL Ann 11"),
-    (["record N1 CALL H 20"], "longs longs.csv", "cutoff"),
-    (["record N1 CALL H 20"], "longs longs.csv", "longs other.csv"),
-    (["longs longs.csv"], "record N1 CALL Ann 6", "record N2 CALL Ann 6"),
-    (["longs longs.csv"], "decline CALL Ann 6", "cutoff"),
-  )
-  with_day(earlier, () => {
-    write_file("other.csv", longs.replace("70", "71"))
-    check_concurrent("day {first}", "day {second}", reads: all_reads)
-  })
-}
-
-test "an amendment takes its turn with other commands" with scenarios {
-  set_time_limit(120s)
-  (earlier, second) = each(
-    ("record N2 CALL H 40", "amend N2 70"),  // The two increases can't both fit.
-    ("record N2 CALL H 40", "amend N1 5"),
-    ("longs longs.csv", "record N2 CALL H 30"),
-    ("publish s", "draw 1"),
-    ("record N2 CALL H 40", "publish s"),
-    ("record N2 CALL H 40", "withdraw N1"),
-    ("record N2 CALL H 40", "cutoff"),
-  )
-  with_day(["record N1 CALL H 20", earlier], () => {
-    check_concurrent("day amend N1 50", "day {second}", reads: all_reads)
-  })
-}
-
-test "expiry takes its turn with other commands" with scenarios {
-  set_time_limit(120s)
-  second = each("expire prices.csv", "expire other.csv", "cancel N1", "publish s")
-  with_day(["longs longs.csv", "record N1 CALL H 20", "cutoff"], () => {
-    write_file("other.csv", prices.replace("55", "50"))
-    check_concurrent("day expire prices.csv", "day {second}", reads: all_reads)
-  })
-}
-
-test "of two different openings at once, one wins" with scenarios {
-  with_files(
-    () => check_concurrent(
-      "day open positions.csv",
-      "day open -",
-      reads: reads,
-      second_input: "series,account,contracts\nS,A,1\n",
-    )
-  )
 }
 
 // Another program, which keeps the day locked until its input ends, as a long draw does.
