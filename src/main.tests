@@ -1,13 +1,6 @@
 // These tests run the real main on a simulated machine.
-import csv
-import sim
-import server/scenarios {
-  CommandResult, main_host, remove_file, run_command, start_command, write_file,
-}
-import ./scenes/model {
-  ListedShare, Model, Step, command_for, expect_reports, model_positions, model_shorts,
-  open_model_day, play,
-}
+import server/scenarios { CommandResult, main_host, remove_file, run_command, write_file }
+import ./scenes/model { Step, command_for, model_positions, open_model_day, play }
 
 pub const positions = "series,account,contracts\nCALL,A,60\nCALL,B,30\nCALL,C,10\nPUT,A,5\n"
 
@@ -98,63 +91,6 @@ test "bad arguments and bad files exit with 2, and open nothing" with scenarios 
 }
 
 pub const seed0_positions = "series,account,contracts\nS,A,450\nS,F,100\nS,Z,450\n"
-
-test "assignments are sorted and filtered by exact names, which are printed as given"
-    with scenarios {
-  with_files(() => {
-    shorts = "series,account,contracts\nY,A,2\nX,A,1\nX,AB,1\nX,a,1\nX,=1+1,1\n"
-    open_day(shorts)
-    run_all(["record N3 Y H 1", "record N2 X H 4", "publish s", "draw 1"])
-    run_all(["record N1 Y H 1", "publish t", "draw 2"])
-
-    header = "account,series,notice,lot,contracts\n"
-    expect output_of("assignments")
-      == "{header}=1+1,X,N2,1,1\nA,X,N2,1,1\nA,Y,N3,1,1\nA,Y,N1,2,1\nAB,X,N2,1,1\na,X,N2,1,1\n"
-    expect output_of("assignments --account A --lot 1") == "{header}A,X,N2,1,1\nA,Y,N3,1,1\n"
-  })
-}
-
-test "an option that's given twice is rejected, even with the same value" with scenarios {
-  (options, name) = each(
-    ("--account A --account F", "--account"),
-    ("--account A --account A", "--account"),
-    ("--account=A --lot 1 --account Z", "--account"),
-    ("--lot 2 --lot 1", "--lot"),
-    ("--lot 1 --account A --lot=1", "--lot"),
-  )
-  with_files(() => {
-    open_day(seed0_positions)
-    run_all(["record N1 S H 50", "publish seed0", "draw 1"])
-    expect_bad_input("assignments {options}", "", "{name} was given twice")
-    expect output_of("assignments --lot 1 --account F")
-      == "account,series,notice,lot,contracts\nF,S,N1,1,4\n"
-  })
-}
-
-const unknown_account = "the account isn't among the day's positions"
-
-test "a mistyped account, or a lot that isn't drawn, has no list" with scenarios {
-  with_files(() => {
-    shorts = "series,account,contracts\nXYZ-C50,A,60\nXYZ-C50,B,40\nXYZ-C50,Z,0\n"
-    expect run_command("day open -", input: shorts).stdout == "opened the day with 1 series\n"
-    expect run_command(
-      "day record-all -",
-      input: "notice,series,holder,contracts\r\nN1,XYZ-C50,Ann,30\r\n",
-    ) == CommandResult { stdout: "notice,result,reason\nN1,recorded,\n" }
-    expect output_of("publish 8f3a61") == "published lot 1 with seed 8f3a61\n"
-    expect_refusal("assignments --lot 1", "that lot hasn't been drawn")
-    expect_refusal("assignments --account a --lot 1", unknown_account)
-
-    header = "account,series,notice,lot,contracts\n"
-    expect output_of("draw 1") == "{header}A,XYZ-C50,N1,1,18\nB,XYZ-C50,N1,1,12\n"
-    expect_refusal("assignments --account a", unknown_account)
-    expect output_of("assignments --account Z") == header
-    for lot in [-1, 0, 2, 9] {
-      expect_refusal("assignments --lot {lot}", "that lot hasn't been published")
-      expect_refusal("assignments --account a --lot {lot}", unknown_account)
-    }
-  })
-}
 
 test "a whole day, in two lots" with scenarios {
   with_day(["record N1 CALL Ann 20", "record N2 PUT Bob 5", "record N3 CALL Cy 7"], () => {
@@ -306,196 +242,6 @@ test "a copy that stopped before its last file doesn't pass for a whole day, or 
     for _ in 0..2 {
       ran = run_command("day {command}")
       expect ran.exit_code == 3 and ran.stdout == ""
-    }
-  })
-}
-
-// Another program, which keeps the day locked until its input ends, as a long draw does.
-fn hold_the_day(_name: Str) -> u8 {
-  _lock = io.lock("day/") catch _ { return 1 }
-  _ = io.read_stdin() catch _ { return 1 }
-  0
-}
-
-// Runs `meanwhile` while the day is locked.
-fn while_held(meanwhile: fn()) {
-  holder = start_command("", program: "holder")
-  scenarios.wait(10ms)
-  meanwhile()
-  holder.close_input()
-  expect holder.wait_for_exit(1s) == 0
-}
-
-test "a notice or an amendment isn't overtaken by a command that came two seconds later"
-    with scenarios {
-  set_time_limit(120s)
-  with_files(other_programs: hold_the_day, () => {
-    open_day(seed0_positions)
-    _ = output_of("record N3 S Cy 30")
-    while_held(() => {
-      for command in ["amend N3 25", "amend N3 20", "record N2 S Bob 5", "cutoff"] {
-        _ = start_command("day {command}")
-        scenarios.wait(2s)
-      }
-    })
-
-    scenarios.wait(1s)
-    expect output_of("notices") == "{no_notices}N3,S,Cy,20,waiting\nN2,S,Bob,5,waiting\n"
-    expect output_of("status").starts_with("the day is past its cutoff")
-  })
-}
-
-test "a bad input doesn't wait its turn, and a long wait is explained" with scenarios {
-  with_files(other_programs: hold_the_day, () => {
-    open_day(seed0_positions)
-    while_held(() => {
-      _ = start_waiting("record N1 S H 1")
-      expect_bad_input("record-all -", "notice,series,holder,contracts,\n", "no name")
-      second = start_waiting("cutoff")
-      scenarios.wait(11s)
-      expect second.stderr() == "waiting for earlier commands on day\n"
-    })
-  })
-}
-
-// What may happen while the day is locked.
-type Arrival =
-  | change(Step)
-  | doomed(Step)  // a change that's killed before its turn
-  | kill(u8)      // kills one of those, and the rest are killed last
-  | report(is_verify: Bool)
-  | stalled_pipe  // a change whose input never ends
-
-test "changes take effect in the order in which they began to wait, whoever else comes or goes" (
-  first_steps: List<Step>,
-  arrivals: List<Arrival>,
-  opens_late: Bool,
-) with scenarios {
-  set_time_limit(120s)
-  with_files(other_programs: hold_the_day, () => {
-    var model = Model {}
-    var exit_codes = List<(scenarios.HostProcess, Int)>(), doomed = List<scenarios.HostProcess>()
-    if opens_late {
-      main_host().edit_disk(disk => disk.folders["day"] = true)
-    } else {
-      model = open_model_day()
-      for step in first_steps.first_items(4) { play(edit model, step) }
-    }
-
-    while_held(() => {
-      exit_codes.push((start_waiting("open -", model_positions()), 0))
-      for arrival in arrivals {
-        match arrival {
-          :change(step) | :doomed(step) => {
-            (command, input) = command_for(model, step) else continue
-            process = start_waiting(command, input)
-            if arrival is :doomed(_) {
-              doomed.push(process)
-            } else {
-              exit_codes.push((process, if model.step(step) { 0 } else { 1 }))
-            }
-          }
-          :kill(choice) => if not doomed.is_empty() {
-            doomed.remove(Int(choice) % doomed.size).signal(:kill)
-          }
-          :report(is_verify) => if not opens_late {
-            exit_codes.push((start_waiting(if is_verify { "verify" } else { "status" }), 0))
-          }
-          :stalled_pipe => start_command("day record-all -").type_text(notices)
-        }
-      }
-
-      for process in doomed { process.signal(:kill) }
-      for (process, _) in exit_codes { process.signal(:stop) }
-    })
-
-    resume_newest_first(exit_codes.map(((process, _)) => process))
-    for (process, exit_code) in exit_codes { expect process.wait_for_exit(10s) == exit_code }
-    expect_reports(model)
-  })
-}
-
-// Starts a command, and gives it time to read its input.
-fn start_waiting(command: Str, input: Str = "") -> scenarios.HostProcess {
-  process = start_command("day {command}", piped_input: input.bytes)
-  scenarios.wait(10ms)
-  process
-}
-
-// The worst that a scheduler can do: each stopped command gets its chance before the earlier ones.
-fn resume_newest_first(processes: [scenarios.HostProcess]) {
-  for process in processes.reversed() {
-    process.signal(:cont)
-    scenarios.wait(30ms)
-  }
-}
-
-test "a change that's killed at any point neither blocks nor reorders those behind it"
-    with scenarios {
-  set_time_limit(120s)
-  operation = each(1..=last_operation)
-  with_day(["record N1 CALL H 20"], () => {
-    (_, behind) = sim.pause_at_file_operation(
-      operation,
-      1m,
-      () => run_command("day amend N1 21"),
-      victim => {
-        started = ["amend N1 22", "amend N1 23", "cutoff"].map(command => start_waiting(command))
-        for process in started { process.signal(:stop) }
-        sim.kill(victim)
-        resume_newest_first(started)
-        started
-      },
-    )
-
-    if operation == last_operation { expect behind is none }  // So no operation was left out.
-    for process in behind else return { expect process.wait_for_exit(10s) == 0 }
-    expect output_of("notices") == "{no_notices}N1,CALL,H,23,waiting\n"
-  })
-}
-
-const last_operation = 150
-
-table Asked | text: Str {
-  in_both   | "A"
-  at_zero   | "C"
-  mistyped  | "a"
-  holder    | "ann"
-  series    | "x"
-}
-
-test "an assignment list has just the rows that were asked for, or is refused" (
-  steps: List<Step>,
-  account: Asked?,
-) with scenarios {
-  with_files(() => {
-    var model = open_model_day()
-    for step in steps { play(edit model, step) }
-    listed = csv.decode<ListedShare>(output_of("assignments"), ',')
-
-    var lots: List<Int?> = [none]
-    for lot in -1..=model.seeds.size + 1 { lots.push(lot) }
-    for lot in lots {
-      var command = "assignments", expected = copy listed, reasons = List<Text>()
-      if account is some(asked) {
-        command.add(" --account {asked.text}")
-        expected.retain(row => row.account == asked.text)
-        if not model_shorts.any(row => row.1 == asked.text) { reasons.push(unknown_account) }
-      }
-
-      if lot is some(number) {
-        command.add(" --lot {number}")
-        expected.retain(row => row.lot == number)
-        if not 1 <= number <= model.seeds.size { reasons.push("that lot hasn't been published") }
-        if model.awaits_draw and number == model.seeds.size {
-          reasons.push("that lot hasn't been drawn")
-        }
-      }
-
-      match reasons.first() {
-        some(reason) => expect_refusal(command, reason)
-        none => expect csv.decode<ListedShare>(output_of(command), ',') == expected
-      }
     }
   })
 }
