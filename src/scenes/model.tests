@@ -1,10 +1,8 @@
-// A plain model of a day, and the generated days that are compared with it. It shares no code with
-// the rules, so that one slip can't change both.
+// A plain model of a day, and the generated days that are compared with it. The model shares no
+// code with the rules, so that one slip can't change both.
 import csv
 import server/scenarios { power_loss, run_command }
-import ../main {
-  expect_refusal, longs, longs_header, open_day, output_of, prices_header, with_files,
-}
+import ../main { expect_refusal, longs_header, open_day, output_of, prices_header, with_files }
 
 // Few ids and small sizes, so that steps often name the same notice, and series run out.
 type Id = Int where 0 <= it <= 5
