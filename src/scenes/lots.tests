@@ -1,5 +1,5 @@
 // Publishing, drawing and verifying a lot.
-import server/scenarios { CommandResult, run_command }
+import server/scenarios { CommandResult, run_command, write_file }
 import ../store/journal
 import ../store/queue
 import ../main { expect_refusal, open_day, output_of, positions, run_all, with_day, with_files }
@@ -33,6 +33,46 @@ test "a lot whose notices were all cancelled assigns nothing" with scenarios {
     }
 
     _ = output_of("close")
+  })
+}
+
+test "a published lot loses a withdrawn notice, and keeps the day from closing" with scenarios {
+  with_files(() => {
+    shorts = "series,account,contracts\nXYZ-P45,A,20\nXYZ-C50,A,60\nXYZ-C50,B,40\n"
+    write_file("positions.csv", shorts)
+    expect run_command("day open positions.csv").stdout == "opened the day with 2 series\n"
+    expect run_command("day record-all -", input: """
+      notice,series,holder,contracts
+      N2,XYZ-C50,Bob,50
+      N1,XYZ-C50,"Lee, Ann",30
+      N3,XYZ-P45,Cy,4
+
+      """)
+      == CommandResult {
+        stdout: "notice,result,reason\nN2,recorded,\nN1,recorded,\nN3,recorded,\n",
+      }
+
+    expect output_of("publish 8f3a61") == "published lot 1 with seed 8f3a61\n"
+    expect output_of("withdraw N2") == "cancelled N2\n"
+    expect_refusal("close", "the published lot has to be drawn first")
+    expect output_of("notices") == """
+      notice,series,holder,contracts,state
+      N2,XYZ-C50,Bob,50,cancelled by holder
+      N1,XYZ-C50,"Lee, Ann",30,pending in lot 1
+      N3,XYZ-P45,Cy,4,pending in lot 1
+
+      """
+    expect output_of("series") == """
+      series,short_interest,assigned,pending,remaining
+      XYZ-C50,100,0,30,70
+      XYZ-P45,20,0,4,16
+
+      """
+    expect output_of("status") == """
+      the day is open, with 2 of 3 notices pending
+      lot 1 is published, with seed 8f3a61
+
+      """
   })
 }
 
