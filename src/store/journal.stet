@@ -12,6 +12,12 @@ import rules/terms { Name, Refusal }
 import server/wal
 import ./queue { Place }
 
+// A checkpoint would replace the audit trail.
+claim never uses wal.BlockingLog.checkpoint_if_due
+
+// Nothing can write to the log without the checks in `Writer.open`.
+claim never uses wal.open_blocking except [Writer.open]
+
 const log_name = "journal"
 
 // This file is saved before the log is made, so a log that's found without it has lost it.
@@ -88,9 +94,7 @@ pub fn create<E>(take place: Place, work: fn(edit Change) fails E) -> Day {
   folder = place.folder
   io.make_folders(folder)
   _lock = place.wait_for_turn()
-  counted = read_marker(folder)
-  if counted == 0 { save_marker(folder, 0) }
-  replay_and_append(folder, counted, work)
+  save_change(folder, may_be_new: true, work)
 }
 
 // Replays the day and lets `work` change it. Once this returns, everything in the resulting day is
@@ -103,9 +107,7 @@ pub fn update<E>(take place: Place, work: fn(edit Change) fails E) -> Day {
   if not place.found_folder() { fail Refusal.not_open }
   folder = place.folder
   _lock = place.wait_for_turn()
-  counted = read_marker(folder)
-  check_started(folder, counted)
-  replay_and_append(folder, counted, work)
+  save_change(folder, work)
 }
 
 // This opens the log as a writer does, which syncs any record that a killed run left unsynced.
@@ -113,105 +115,61 @@ pub fn update<E>(take place: Place, work: fn(edit Change) fails E) -> Day {
 pub fn load(folder: Path) -> Day fails error.Error | io.Error | Refusal {
   claim before wal.read(_, _, _) { io.lock returned _ }
   claim before wal.open_blocking(_, _, _) { io.lock returned _ }
-  claim if succeeds { replay_and_append returned _ }
+  claim before wal.BlockingLog.append(_, _) { read_whole_day returned _ }
+  claim if succeeds { is_safe_to_report() }
 
-  check_exists(folder)
-  _lock = io.lock("{folder}/")
-  counted = read_marker(folder)
-  check_started(folder, counted)
-  replay_and_append(folder, counted, (edit _change) => {})
+  _lock = lock_without_queueing(folder)
+  Writer.open(folder).finish()
 }
 
 // Replays the day without writing anything, and shows `inspect` each change and the day before it.
 pub fn audit(folder: Path, inspect: fn(Day, [Event])) {
   claim before wal.read(_, _, _) { io.lock returned _ }
-  claim if succeeds { check_complete returned _ }
+  claim if succeeds { read_whole_day returned _ }
 
-  check_exists(folder)
-  _lock = io.lock("{folder}/", shared: true)
-  counted = read_marker(folder)
-  check_started(folder, counted)
-  var history = History {}
-  wal.read(folder, log_name, record => history.replay(record, inspect))
-  check_complete(history.changes, counted)
+  _lock = lock_without_queueing(folder, shared: true)
+
+  // `read_log` may write a stand-in for the spare file. So this goes without it, and fails if the
+  // spare is lost, until another command has made a new one.
+  _ = read_whole_day(folder, replay => wal.read(folder, log_name, replay), inspect)
 }
 
-fn has_log(folder: Path) -> Bool {
-  io.exists("{folder}/{log_name}.0") or io.exists("{folder}/{log_name}.1")
-}
-
-fn check_exists(folder: Path) {
+// A folder with none of a day's files is refused at once, since it may not even exist to be locked.
+fn lock_without_queueing(folder: Path, shared: Bool = false) -> io.Lock {
   if not has_log(folder) and not io.exists("{folder}/{marker_name}") { fail Refusal.not_open }
+  io.lock("{folder}/", shared: shared)
 }
 
-// A crash during `create` can leave a log that's missing, half made or empty. Opening it would
-// start a new one, which only `create` may do.
-fn check_started(folder: Path, counted: Size) {
-  if counted > 0 { return }
-  var has_record = false
-  wal.read(folder, log_name, _ => {
-    has_record = true
-    true
-  }) catch error.Error { cause: :missing, .. } {}
+fn save_change<E>(folder: Path, may_be_new: Bool = false, work: fn(edit Change) fails E) -> Day {
+  claim before wal.BlockingLog.append(_, _) { read_whole_day returned _ }
+  claim if succeeds { is_safe_to_report() }
 
-  if not has_record { fail Refusal.not_open }
+  var writer = Writer.open(folder, may_be_new)
+  var change = Change { day: take writer.history.day }
+  work(edit change)
+  writer.history.day = take change.day
+  if not change.events.is_empty() { writer.append(take change.events) }
+  writer.finish()
 }
 
-// Returns how many changes the log is known to have had.
-fn read_marker(folder: Path) -> Size {
-  saved = io.read("{folder}/{marker_name}") catch io.Error { reason: :missing, .. } {
-    if not has_log(folder) { return 0 }
-    fail error.other("this day's `started` file is missing, so restore its folder from a backup")
-  }
-
-  if saved == uncounted_marker.bytes { return 1 }
-  marker = json.decode_saved<Marker>(saved) catch _ {
-    fail error.other("this day's `started` file is damaged, so restore its folder from a backup")
-  }
-
-  marker.changes
+// The day was found whole, its log was recovered, and no failure to add to it or count is hidden.
+spec fn is_safe_to_report() -> Bool {
+  read_whole_day returned _
+    and wal.BlockingLog.repair returned true
+    and wal.BlockingLog.append never failed
+    and io.save never failed
 }
 
-fn save_marker(folder: Path, changes: Size) {
-  io.save("{folder}/{marker_name}", "{json.encode(Marker { changes })}\n")
-}
+// A whole day, with its log open for writing. The folder has to be locked for as long as it lasts.
+unique type Writer { folder: Path, log: wal.BlockingLog, history: History }
 
-// A crash can leave the log ahead of the marker, but never behind it.
-fn check_complete(found: Size, counted: Size) {
-  if found < counted {
-    fail error.other(
-      "this day's journal has only {found} of its {counted} changes, so restore its folder from a backup"
-    )
-  }
-}
-
-// The caller holds the folder's lock, and has read `counted` under it.
-fn replay_and_append<E>(folder: Path, counted: Size, work: fn(edit Change) fails E) -> Day {
-  claim if succeeds {
-    wal.BlockingLog.repair returned true and wal.BlockingLog.append never failed
-  }
-
-  // Nothing is reported from a log that's short, or added to one, and no failure to count is
-  // hidden.
-  claim if succeeds { check_complete returned _ and io.save never failed }
-  claim before wal.BlockingLog.append(_, _) { check_complete returned _ }
-
+// Replays the day, and recovers its log from any crash.
+fn Writer.open(folder: Path, may_be_new: Bool = false) -> Writer {
   // Opening the log for writing erases a broken end, so it first has to be found whole.
-  claim before wal.open_blocking(_, _, _) { check_complete returned _ }
+  claim before wal.open_blocking(_, _, _) { read_whole_day returned _ }
 
-  // A checkpoint would replace the audit trail.
-  claim wal.BlockingLog.checkpoint_if_due never called
-
-  if counted > 0 and not has_log(folder) {
-    fail error.other("this day's journal is missing, so restore its folder from a backup")
-  }
-
-  var history = History {}, is_sealed = true
-  read_log(folder, record => {
-    history.replay(record, (_, events) => is_sealed = events.is_empty())
-  })
-
-  check_complete(history.changes, counted)
+  history = read_whole_day(folder, replay => read_log(folder, replay), (_, _) => {}, may_be_new)
+  if may_be_new and history.counted == 0 { save_marker(folder, 0) }
 
   // Replaying is most of a command's time, so this pass only counts the records.
   var records = 0
@@ -228,28 +186,121 @@ fn replay_and_append<E>(folder: Path, counted: Size, work: fn(edit Change) fails
     fail error.other("the disk has no room to recover the journal")
   }
 
-  var change = Change { day: take history.day }
-  work(edit change)
+  Writer { folder, log, history }
+}
 
-  if change.day.phase is :not_open { fail Refusal.not_open }
-  if not change.events.is_empty() {
-    log.append(bytes.encode(Record { events: take change.events }))
-    history.changes += 1
-    is_sealed = false
-  }
+// Seals and counts the last change, even if a killed run saved it, so that it can be reported.
+fn Writer.finish(take self) -> Day {
+  if @history.day.phase is :not_open { fail Refusal.not_open }
 
   // The log takes damage to its last record for a torn write, and drops that record. With an empty
   // one behind it, a reported change that's damaged stays in the file, where it may be mended.
-  if not is_sealed { log.append(bytes.encode(Record { events: [] })) }
-  if history.changes > counted { save_marker(folder, history.changes) }
+  if not @history.is_sealed { @append([]) }
+  if @history.changes > @history.counted { save_marker(@folder, @history.changes) }
+  take @history.day
+}
 
-  take change.day
+fn Writer.append(edit self, take events: List<Event>) {
+  record = Record { events }
+  @log.append(bytes.encode(record))
+  @history.count(record)
+}
+
+// Replays the day, if the folder has a whole one. It hasn't if no day was opened there, if its
+// marker or its log is missing or damaged, or if the log has fewer changes than the marker counts.
+// With `may_be_new`, a day that hasn't been opened counts as whole.
+fn read_whole_day(
+  folder: Path,
+  read_records: fn(fn([u8]) -> Bool) fails error.Error | io.Error,
+  inspect: fn(Day, [Event]),
+  may_be_new: Bool = false,
+) -> History {
+  claim if succeeds { result.changes >= result.counted }
+
+  counted = read_marker(folder)
+  if counted is none and has_log(folder) { fail needs_backup("`started` file is missing") }
+  var history = History { counted: counted else 0 }
+
+  // A crash during `create` can leave a log that's missing, half made or empty.
+  if history.counted == 0 {
+    if not may_be_new and not has_record(folder) { fail Refusal.not_open }
+    if not has_log(folder) { return history }
+  }
+
+  read_records(record => history.replay(record, inspect))
+
+  // A crash can leave the log ahead of the marker, but never behind it.
+  if history.changes < history.counted {
+    fail needs_backup("journal has only {history.changes} of its {history.counted} changes")
+  }
+
+  history
+}
+
+fn needs_backup(problem: LogLine) -> error.Error {
+  error.other("this day's {problem}, so restore its folder from a backup")
+}
+
+// The day as far as its log has been read or written.
+type History {
+  day: Day = Day.new(),
+  records: Size = 0,
+  changes: Size = 0,       // the records that aren't empty
+  counted: Size,           // the changes that the marker had
+  is_sealed: Bool = true,  // whether the last change has an empty record behind it
+}
+
+// The rules check each event again, so a journal that breaks them can't be opened.
+fn History.replay(edit self, saved: [u8], inspect: fn(Day, [Event])) -> Bool {
+  record = bytes.try_decode<Record>(saved) else return false
+  inspect(@day, record.events)
+  @count(record)
+  for event in take record.events {
+    @day.apply(event) catch _ { return false }
+  }
+
+  true
+}
+
+fn History.count(edit self, record: Record) {
+  @records += 1
+  if not record.events.is_empty() { @changes += 1 }
+  @is_sealed = record.events.is_empty()
+}
+
+// Returns how many changes the log is known to have had, or none if there's no marker.
+fn read_marker(folder: Path) -> Size? {
+  saved = io.read("{folder}/{marker_name}") catch io.Error { reason: :missing, .. } { return none }
+  if saved == uncounted_marker.bytes { return 1 }
+  marker = json.decode_saved<Marker>(saved) catch _ {
+    fail needs_backup("`started` file is damaged")
+  }
+
+  marker.changes
+}
+
+fn save_marker(folder: Path, changes: Size) {
+  io.save("{folder}/{marker_name}", "{json.encode(Marker { changes })}\n")
+}
+
+fn has_log(folder: Path) -> Bool {
+  io.exists("{folder}/{log_name}.0") or io.exists("{folder}/{log_name}.1")
+}
+
+fn has_record(folder: Path) -> Bool {
+  var found = false
+  wal.read(folder, log_name, _ => {
+    found = true
+    true
+  }) catch error.Error { cause: :missing, .. } {}
+
+  found
 }
 
 // Reads the records that opening the log would find, and leaves its files as they were. One of the
 // two is a spare, which opening does without but `wal.read` doesn't, so an empty file stands in.
 fn read_log(folder: Path, replay: fn([u8]) -> Bool) {
-  if not has_log(folder) { return }
+  if not has_log(folder) { fail needs_backup("journal is missing") }
   lost = [0, 1].first_where(number => not io.exists("{folder}/{log_name}.{number}"))
   some(number) = lost else return wal.read(folder, log_name, replay)
 
@@ -261,21 +312,4 @@ fn read_log(folder: Path, replay: fn([u8]) -> Bool) {
   }
 
   io.remove(stand_in)
-}
-
-// The day as far as it's been replayed, and how many records made it. Those that aren't empty are
-// changes.
-type History { day: Day = Day.new(), records: Size = 0, changes: Size = 0 }
-
-// The rules check each event again, so a journal that breaks them can't be opened.
-fn History.replay(edit self, saved: [u8], inspect: fn(Day, [Event])) -> Bool {
-  record = bytes.try_decode<Record>(saved) else return false
-  inspect(@day, record.events)
-  @records += 1
-  if not record.events.is_empty() { @changes += 1 }
-  for event in take record.events {
-    @day.apply(event) catch _ { return false }
-  }
-
-  true
 }
