@@ -45,7 +45,7 @@ pub fn assignments(day: Day, filter: Filter) -> Text fails Refusal {
 
   if filter.lot is some(lot) {
     if not 1 <= lot <= day.seeds.size { fail Refusal.no_lot }
-    if not day.is_drawn(lot) { fail Refusal.no_draw_yet }
+    if not day.is_drawn(lot) { fail Refusal.no_list_before_draw }
   }
 
   var rows = List<Assignment>()
@@ -161,38 +161,38 @@ pub fn holders(day: Day) -> Text fails Refusal {
 
 pub table explain(refusal: Refusal) -> Text {
   :not_open                           => "no day has been opened in this folder"
-  :already_open                       => "this folder's day was opened with other positions"
+  :before_cutoff                      => "the cutoff hasn't passed yet"
   :past_cutoff                        => "the cutoff has passed"
   :closed                             => "the day is closed"
+  :already_open                       => "this folder's day was opened with other positions"
   :too_much_interest                  => "a series' short interest adds up to more than {Int.max_value()}"
-  :unknown_series                     => "the series isn't among the day's positions"
   :id_in_use                          => "an earlier notice has that id"
+  :unknown_series_in_notice           => "the series isn't among the day's positions"
   :exceeds_remaining(left)            => "the notice exceeds the series' remaining short interest of {left}"
+  :exceeds_unexercised(left)          => "the notice exceeds the holder's unexercised long position of {left}"
   :unknown_notice                     => "there's no notice with that id"
   :already_assigned                   => "the notice has been assigned"
   :already_cancelled                  => "the notice has been cancelled"
-  :shares_dont_fit                    => "the assignments don't match the notice or the accounts' short interest"
-  :nothing_waiting                    => "no notices are waiting for a lot"
-  :lot_not_drawn                      => "the published lot has to be drawn first"
-  :seed_in_use(lot)                   => "lot {lot} already has that seed"
-  :no_lot                             => "that lot hasn't been published"
-  :not_in_lot                         => "the notice isn't in the published lot"
-  :notices_pending                    => "some notices are neither assigned nor cancelled"
-  :unknown_account                    => "the account isn't among the day's positions"
-  :no_draw_yet                        => "that lot hasn't been drawn"
-  :no_longs                           => "no long positions have been loaded"
-  :other_longs                        => "other long positions have already been loaded"
-  :not_in_positions(name)             => "the series {name} isn't among the day's positions"
-  :longs_exceed_interest(name)        => "the long positions in {name} add up to more than its opening short interest"
-  :already_over_long(name)            => "a holder has already exercised more of {name} than they're long"
-  :exceeds_unexercised(left)          => "the notice exceeds the holder's unexercised long position of {left}"
-  :unknown_holder                     => "the long positions don't list that holder in that series"
-  :exceeds_long(long)                 => "the instruction exceeds the holder's long position of {long}"
-  :already_declined                   => "the holder already declines that many"
-  :before_cutoff                      => "the cutoff hasn't passed yet"
-  :already_expired                    => "the day has already expired with other values"
-  :same_size                          => "the notice already has that size"
   :lot_published                      => "the notice's lot has been published"
   :increase_exceeds_remaining(left)   => "the increase exceeds the series' remaining short interest of {left}"
   :increase_exceeds_unexercised(left) => "the increase exceeds the holder's unexercised long position of {left}"
+  :must_draw_first                    => "the published lot has to be drawn first"
+  :nothing_waiting                    => "no notices are waiting for a lot"
+  :seed_in_use(lot)                   => "lot {lot} already has that seed"
+  :notices_pending                    => "some notices are neither assigned nor cancelled"
+  :no_lot                             => "that lot hasn't been published"
+  :no_list_before_draw                => "that lot hasn't been drawn"
+  :unknown_account                    => "the account isn't among the day's positions"
+  :no_longs                           => "no long positions have been loaded"
+  :other_longs                        => "other long positions have already been loaded"
+  :unknown_series_in_file(name)       => "the series {name} isn't among the day's positions"
+  :longs_exceed_interest(name)        => "the long positions in {name} add up to more than its opening short interest"
+  :already_over_long(name)            => "a holder has already exercised more of {name} than they're long"
+  :unknown_holder                     => "the long positions don't list that holder in that series"
+  :exceeds_long(long)                 => "the instruction exceeds the holder's long position of {long}"
+  :already_expired                    => "the day has already expired with other values"
+  :same_size                          => "the notice already has that size"
+  :already_declined                   => "the holder already declines that many"
+  :not_in_lot                         => "the notice isn't in the published lot"
+  :shares_dont_fit                    => "the assignments don't match the notice or the accounts' short interest"
 }

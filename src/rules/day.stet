@@ -286,7 +286,7 @@ fn Day.enter(edit self, take notice: Notice) {
   }
 
   if @entries.has(notice.id) { fail Refusal.id_in_use }
-  edit book = @books.get(notice.series) else fail Refusal.unknown_series
+  edit book = @books.get(notice.series) else fail Refusal.unknown_series_in_notice
   book.check_room(notice.contracts)  // A notice that fits neither limit is refused for this one.
   if edit @holders is some(holders) { holders.exercise(notice) }
   book.record(notice.id, notice.contracts)
@@ -382,7 +382,7 @@ fn Day.close(edit self) {
   claim if succeeds { @phase is :closed }
 
   @check_under_way()
-  if @undrawn is not none { fail Refusal.lot_not_drawn }
+  if @undrawn is not none { fail Refusal.must_draw_first }
   prove every _, book in @books {
     book.pending.is_empty() or @is_pending(book.pending.keys()[0])
   }
@@ -533,7 +533,7 @@ fn Day.next_automatic_id(self, edit number: Int) -> Name {
 
 fn Day.check_in_positions(self, names: [Name]) {
   if names.first_where(series => not @books.has(series)) is some(series) {
-    fail Refusal.not_in_positions(series)
+    fail Refusal.unknown_series_in_file(series)
   }
 }
 
@@ -552,6 +552,6 @@ fn Day.check_before_cutoff(self) {
 
 fn Day.check_can_publish(self) {
   @check_under_way()
-  if @undrawn is not none { fail Refusal.lot_not_drawn }
+  if @undrawn is not none { fail Refusal.must_draw_first }
   if not @waiting.any(id => @is_pending(id)) { fail Refusal.nothing_waiting }
 }

@@ -28,7 +28,7 @@ test "a notice needs a new id, and room in its own series" {
   day.apply(notice("N1", "CALL", 1))
   expect day.apply(notice("N1", "PUT", 1)) fails :id_in_use
   expect day.apply(notice("N2", "PUT", 3)) fails :exceeds_remaining(2)
-  expect day.apply(notice("N2", "OTHER", 1)) fails :unknown_series
+  expect day.apply(notice("N2", "OTHER", 1)) fails :unknown_series_in_notice
 }
 
 test "a lot has the notices that came before its seed, and ends when they all have" {
@@ -40,7 +40,7 @@ test "a lot has the notices that came before its seed, and ends when they all ha
 
   day.apply(:publish("s"))
   day.apply(notice("N3", "CALL", 3))
-  expect day.apply(:publish("t")) fails :lot_not_drawn
+  expect day.apply(:publish("t")) fails :must_draw_first
   expect day.apply(to_a("N3", 3)) fails :not_in_lot
 
   day.apply(to_a("N1", 1))
@@ -67,7 +67,7 @@ test "a day closes only when every notice has ended" {
   day.apply(notice("N1", "PUT", 2))
   expect day.apply(:close) fails :notices_pending
   day.apply(:publish("s"))
-  expect day.apply(:close) fails :lot_not_drawn
+  expect day.apply(:close) fails :must_draw_first
   day.apply(to_a("N1", 2))
   day.apply(:end_lot)
   day.apply(:close)

@@ -47,43 +47,53 @@ pub type Canceller = holder | desk
 // How a notice ended.
 pub type Ending = assigned(Shares) | cancelled(Canceller)
 
-// Why a change wasn't made, or a list wasn't given.
+// Why a change wasn't made, or a list wasn't given. `reports.explain` has the words for each.
 pub type Refusal =
+  // The day isn't at the right stage.
   | not_open
-  | already_open
+  | before_cutoff
   | past_cutoff
   | closed
+  // Opening the day.
+  | already_open
   | too_much_interest
-  | unknown_series
+  // Recording a notice.
   | id_in_use
+  | unknown_series_in_notice
   | exceeds_remaining(remaining: Int)
+  | exceeds_unexercised(unexercised: Int)
+  // Withdrawing, cancelling or amending a notice.
   | unknown_notice
   | already_assigned
   | already_cancelled
-  | shares_dont_fit
-  | nothing_waiting
-  | lot_not_drawn
-  | seed_in_use(lot: Int)
-  | no_lot
-  | not_in_lot
-  | notices_pending
-  | unknown_account
-  | no_draw_yet
-  | no_longs
-  | other_longs
-  | not_in_positions(series: Name)
-  | longs_exceed_interest(series: Name)
-  | already_over_long(series: Name)
-  | exceeds_unexercised(unexercised: Int)
-  | unknown_holder
-  | exceeds_long(long: Int)
-  | already_declined
-  | before_cutoff
-  | already_expired
-  | same_size
+  // Only amending one.
   | lot_published
   | increase_exceeds_remaining(remaining: Int)
   | increase_exceeds_unexercised(unexercised: Int)
+  // Publishing a seed, or closing the day.
+  | must_draw_first
+  | nothing_waiting
+  | seed_in_use(lot: Int)
+  | notices_pending
+  // Drawing a lot, or listing assignments.
+  | no_lot
+  | no_list_before_draw
+  | unknown_account
+  // Loading longs, declining and expiry.
+  | no_longs
+  | other_longs
+  | unknown_series_in_file(series: Name)
+  | longs_exceed_interest(series: Name)
+  | already_over_long(series: Name)
+  | unknown_holder
+  | exceeds_long(long: Int)
+  | already_expired
+  // No user sees these two, since a command that asks for what's already so succeeds as a repeat.
+  | same_size
+  | already_declined
+  // Nor these, since a draw always fits. In a journal, any refusal is reported as damage.
+  | not_in_lot
+  | shares_dont_fit
 
 expect is_name("XYZ   270115C00050000") and is_name("Zoë")
 expect not is_name(each("", " A1", "A1 ", "A1\u{a0}", "A\n1", "A\u{1b}[0m"))
