@@ -25,6 +25,10 @@ pub type Event =
   | expire(Quotes)                         // records the automatic notices too
   | amend(id: Name, contracts: Contracts)  // the new size, and not the difference
 
+// Where an event comes from. The rules differ only in `publish` and `amend`, where a command is
+// refused what earlier releases allowed, and their journals still have to replay.
+pub type Origin = command | journal
+
 pub type Phase = not_open | open | past_cutoff | closed
 
 // Lots count from 1. A notice belongs to the first one that's published after it's recorded.
@@ -134,8 +138,8 @@ pub type Day {
 
 pub fn Day.new() -> Day { Day {} }
 
-pub fn Day.apply(edit self, take event: Event) fails Refusal {
-  claim succeeds == rulebook.allows(old self, old event)
+pub fn Day.apply(edit self, take event: Event, origin: Origin = :command) fails Refusal {
+  claim succeeds == rulebook.allows(old self, old event, origin)
   claim if succeeds { @phase == rulebook.phase_after(old self, old event) }
   claim if succeeds { rulebook.positions_follow(old self, old event, self) }
   claim if succeeds { rulebook.totals_follow(old self, old event, self) }
@@ -150,7 +154,7 @@ pub fn Day.apply(edit self, take event: Event) fails Refusal {
     :open(positions) => @open(positions)
     :record(notice) => @record(notice)
     :cancel(id, canceller) => @cancel(id, canceller)
-    :publish(seed) => @publish(seed)
+    :publish(seed) => @publish(seed, origin)
     :assign(id, shares) => @assign(id, shares)
     :end_lot => @end_lot()
     :cut_off => @cut_off()
@@ -158,25 +162,7 @@ pub fn Day.apply(edit self, take event: Event) fails Refusal {
     :load_longs(longs) => @load_longs(longs)
     :decline(series, holder, contracts) => @decline(series, holder, contracts)
     :expire(quotes) => @expire(quotes)
-    :amend(id, contracts) => @amend(id, contracts)
-  }
-}
-
-// Refuses what only earlier releases allowed, after any reason that comes before it. This isn't
-// part of `apply`, since their journals have to replay.
-pub fn Day.check_new(self, event: Event) fails Refusal {
-  claim (succeeds and rulebook.allows(self, event)) == rulebook.allows_new(self, event)
-
-  match event {
-    :publish(seed) => {
-      @check_can_publish()
-      if @seeds.find(seed) is some(index) { fail Refusal.seed_in_use(index + 1) }
-    }
-    :amend(id, _) => {
-      @check_before_cutoff()
-      if @is_pending(id) and @entries[id].lot <= @seeds.size { fail Refusal.lot_published }
-    }
-    else => {}
+    :amend(id, contracts) => @amend(id, contracts, origin)
   }
 }
 
@@ -211,7 +197,7 @@ pub fn Day.is_repeat(self, event: Event) -> Bool {
   claim result == rulebook.is_done(self, event)
 
   // Nothing that the day would accept is dropped as a repeat.
-  claim if result { not rulebook.allows(self, event) }
+  claim if result { not rulebook.allows_in_journal(self, event) }
 
   if event is :open(positions) {
     proof same_keys(@books, positions)
@@ -240,7 +226,7 @@ pub fn Day.is_repeat(self, event: Event) -> Bool {
 fn Day.is_cancelled(self, id: Name) -> Bool { @ending_of(id) is some(:cancelled(_)) }
 
 fn Day.open(edit self, take positions: Positions) {
-  claim succeeds == rulebook.allows(old self, :open(old positions))
+  claim succeeds == rulebook.allows_in_journal(old self, :open(old positions))
   claim if succeeds { rulebook.follows(old self, :open(old positions), self) }
   claim if succeeds {
     every series: Name { @books.get(series)?.shorts == (old positions).get(series) }
@@ -254,7 +240,7 @@ fn Day.open(edit self, take positions: Positions) {
 }
 
 fn Day.record(edit self, take notice: Notice) {
-  claim succeeds == rulebook.allows(old self, :record(old notice))
+  claim succeeds == rulebook.allows_in_journal(old self, :record(old notice))
   claim if succeeds { rulebook.follows(old self, :record(old notice), self) }
   claim if succeeds { @entries.get(old notice.id)?.notice == old notice }
 
@@ -295,8 +281,8 @@ fn Day.enter(edit self, take notice: Notice) {
   @entries[notice.id] = Entry { notice, lot: @seeds.size + 1 }
 }
 
-fn Day.amend(edit self, id: Name, contracts: Contracts) {
-  claim succeeds == rulebook.allows(old self, :amend(id, contracts))
+fn Day.amend(edit self, id: Name, contracts: Contracts, origin: Origin) {
+  claim succeeds == rulebook.allows(old self, :amend(id, contracts), origin)
   claim if succeeds { rulebook.follows(old self, :amend(id, contracts), self) }
 
   // No other notice changes its size, its ending or its place in the order of arrival.
@@ -311,6 +297,10 @@ fn Day.amend(edit self, id: Name, contracts: Contracts) {
   @check_before_cutoff()
   edit entry = @entries.get(id) else fail Refusal.unknown_notice
   edit book = @books[entry.notice.series]
+  if origin is :command and book.pending.has(id) and entry.lot <= @seeds.size {
+    fail Refusal.lot_published
+  }
+
   book.check_can_amend(id, contracts)  // This comes first, so that a refusal changes nothing.
   if edit @holders is some(holders) { holders.amend(entry.notice, contracts) }
   book.amend(id, contracts)
@@ -319,7 +309,7 @@ fn Day.amend(edit self, id: Name, contracts: Contracts) {
 }
 
 fn Day.cancel(edit self, id: Name, canceller: Canceller) {
-  claim succeeds == rulebook.allows(old self, :cancel(id, canceller))
+  claim succeeds == rulebook.allows_in_journal(old self, :cancel(id, canceller))
   claim if succeeds { rulebook.follows(old self, :cancel(id, canceller), self) }
   claim if succeeds and canceller is :holder { @phase is :open }
 
@@ -334,17 +324,20 @@ fn Day.cancel(edit self, id: Name, canceller: Canceller) {
   if edit @holders is some(holders) { holders.release(entry.notice) }
 }
 
-fn Day.publish(edit self, take seed: Name) {
-  claim succeeds == rulebook.allows(old self, :publish(old seed))
+fn Day.publish(edit self, take seed: Name, origin: Origin) {
+  claim succeeds == rulebook.allows(old self, :publish(old seed), origin)
   claim if succeeds { rulebook.follows(old self, :publish(old seed), self) }
 
-  @check_can_publish()
+  @check_under_way()
+  if @undrawn is not none { fail Refusal.must_draw_first }
+  if not @waiting.any(id => @is_pending(id)) { fail Refusal.nothing_waiting }
+  if origin is :command and @seeds.find(seed) is some(index) { fail Refusal.seed_in_use(index + 1) }
   @seeds.push(seed)
   @undrawn = replace(edit @waiting, [])
 }
 
 fn Day.assign(edit self, id: Name, take shares: Shares) {
-  claim succeeds == rulebook.allows(old self, :assign(id, old shares))
+  claim succeeds == rulebook.allows_in_journal(old self, :assign(id, old shares))
   claim if succeeds { rulebook.follows(old self, :assign(id, old shares), self) }
 
   // A notice is assigned only under a seed that has been published.
@@ -360,7 +353,7 @@ fn Day.assign(edit self, id: Name, take shares: Shares) {
 }
 
 fn Day.end_lot(edit self) {
-  claim succeeds == rulebook.allows(old self, :end_lot)
+  claim succeeds == rulebook.allows_in_journal(old self, :end_lot)
   claim if succeeds { rulebook.follows(old self, :end_lot, self) }
 
   ids = @undrawn else fail Refusal.no_lot
@@ -369,7 +362,7 @@ fn Day.end_lot(edit self) {
 }
 
 fn Day.cut_off(edit self) {
-  claim succeeds == rulebook.allows(old self, :cut_off)
+  claim succeeds == rulebook.allows_in_journal(old self, :cut_off)
   claim if succeeds { rulebook.follows(old self, :cut_off, self) }
 
   @check_before_cutoff()
@@ -377,7 +370,7 @@ fn Day.cut_off(edit self) {
 }
 
 fn Day.close(edit self) {
-  claim succeeds == rulebook.allows(old self, :close)
+  claim succeeds == rulebook.allows_in_journal(old self, :close)
   claim if succeeds { rulebook.follows(old self, :close, self) }
   claim if succeeds { @phase is :closed }
 
@@ -392,7 +385,7 @@ fn Day.close(edit self) {
 }
 
 fn Day.load_longs(edit self, longs: Longs) {
-  claim succeeds == rulebook.allows(old self, :load_longs(longs))
+  claim succeeds == rulebook.allows_in_journal(old self, :load_longs(longs))
   claim if succeeds { rulebook.follows(old self, :load_longs(longs), self) }
 
   @check_before_cutoff()
@@ -446,7 +439,7 @@ fn Day.count_exercised(self, longs: Longs) -> Holders {
 }
 
 fn Day.decline(edit self, series: Name, holder: Name, contracts: Held) {
-  claim succeeds == rulebook.allows(old self, :decline(series, holder, contracts))
+  claim succeeds == rulebook.allows_in_journal(old self, :decline(series, holder, contracts))
   claim if succeeds {
     rulebook.follows(old self, :decline(series, holder, contracts), self)
   }
@@ -457,7 +450,7 @@ fn Day.decline(edit self, series: Name, holder: Name, contracts: Held) {
 }
 
 fn Day.expire(edit self, take quotes: Quotes) {
-  claim succeeds == rulebook.allows(old self, :expire(old quotes))
+  claim succeeds == rulebook.allows_in_journal(old self, :expire(old quotes))
   claim if succeeds { rulebook.follows(old self, :expire(old quotes), self) }
 
   // Nobody is made to exercise at a loss, or to exercise what they declined.
@@ -548,10 +541,4 @@ fn Day.check_under_way(self) {
 fn Day.check_before_cutoff(self) {
   @check_under_way()
   if @phase is :past_cutoff { fail Refusal.past_cutoff }
-}
-
-fn Day.check_can_publish(self) {
-  @check_under_way()
-  if @undrawn is not none { fail Refusal.must_draw_first }
-  if not @waiting.any(id => @is_pending(id)) { fail Refusal.nothing_waiting }
 }

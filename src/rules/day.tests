@@ -52,6 +52,21 @@ test "a lot has the notices that came before its seed, and ends when they all ha
   expect day.undrawn == ["N3"]
 }
 
+test "a journal may amend in a published lot and use a seed again, but a command may not" {
+  var day = opened()
+  day.apply(notice("N1", "CALL", 1))
+  day.apply(:publish("s"))
+  expect day.apply(:amend("N1", 2), :command) fails :lot_published
+  day.apply(:amend("N1", 2), :journal)
+  day.apply(to_a("N1", 2))
+  day.apply(:end_lot)
+
+  day.apply(notice("N2", "CALL", 1))
+  expect day.apply(:publish("s"), :command) fails :seed_in_use(1)
+  day.apply(:publish("s"), :journal)
+  expect day.seeds == ["s", "s"]
+}
+
 test "after the cutoff, holders can do nothing, and the desk can still cancel" {
   var day = opened()
   day.apply(notice("N1", "CALL", 1))

@@ -107,7 +107,7 @@ test "each lot is drawn as the README says, from its own seed" (lots: List<Plann
 
     if expected.is_empty() and withdrawals.is_empty() { continue }
     number += 1
-    day.apply(:publish(seed))
+    day.apply(:publish(seed), :journal)  // An earlier release's lots may share a seed.
     for event in withdrawals { day.apply(event) }
     expected.push(:end_lot)
     expect draw(day) == expected

@@ -3,13 +3,20 @@
 pub module
 
 import ./book { Book }
-import ./day { Day, Entry, Event, Phase }
+import ./day { Day, Entry, Event, Origin, Phase }
 import ./holders { Holders, same_terms }
 import ./terms { Longs, Name, Notice, Quotes, Shares }
 
+pub spec fn allows(day: Day, event: Event, origin: Origin) -> Bool {
+  match origin {
+    :command => allows_in_command(day, event)
+    :journal => allows_in_journal(day, event)
+  }
+}
+
 // Exactly when a command's event has to be accepted, unless it's a repeat.
-pub spec fn allows_new(day: Day, event: Event) -> Bool {
-  allows(day, event) and match event {
+pub spec fn allows_in_command(day: Day, event: Event) -> Bool {
+  allows_in_journal(day, event) and match event {
     :publish(seed) => not day.seeds.has(seed)
     :amend(id, _) => day.waiting.has(id)
     else => true
@@ -18,7 +25,7 @@ pub spec fn allows_new(day: Day, event: Event) -> Bool {
 
 // Exactly when a journal's event has to be accepted. Earlier releases let lots share a seed, and
 // let a notice be amended in a published lot.
-pub spec fn allows(day: Day, event: Event) -> Bool {
+pub spec fn allows_in_journal(day: Day, event: Event) -> Bool {
   match event {
     :open(positions) => day.phase is :not_open
       and every _, shorts in positions { shorts.values().sum() <= Int.max_value() }

@@ -57,7 +57,7 @@ pub type Change { pub readonly day: Day, events: List<Event> = [] }
 // A repeat of an earlier event succeeds, and changes nothing.
 pub fn Change.apply(edit self, take event: Event) fails Refusal {
   spec was_done = rulebook.is_done(old @day, old event)
-  claim succeeds == (was_done or rulebook.allows_new(old @day, old event))
+  claim succeeds == (was_done or rulebook.allows_in_command(old @day, old event))
   claim if was_done or fails {
     identical(self, old self)
   } else {
@@ -81,8 +81,7 @@ pub fn Change.apply(edit self, take event: Event) fails Refusal {
   }
 
   if @day.is_repeat(event) { return }
-  @day.check_new(event)
-  @day.apply(copy event)
+  @day.apply(copy event, :command)
   @events.push(event)
 }
 
@@ -256,7 +255,7 @@ fn History.replay(edit self, saved: [u8], inspect: fn(Day, [Event])) -> Bool {
   inspect(@day, record.events)
   @count(record)
   for event in take record.events {
-    @day.apply(event) catch _ { return false }
+    @day.apply(event, :journal) catch _ { return false }
   }
 
   true

@@ -63,7 +63,7 @@ proof fn next_is_allowed(day: Day, before: Day, ids: [Name], events: [Event], at
   }
 
   require has_assigned(day, before, ids[..at]), has_shared_out(day, before, events[..at])
-  claim rulebook.allows(day, events[at])
+  claim rulebook.allows_in_journal(day, events[at])
 
   prove day.is_pending(ids[at])
 
