@@ -140,15 +140,7 @@ pub fn Day.new() -> Day { Day {} }
 
 pub fn Day.apply(edit self, take event: Event, origin: Origin = :command) fails Refusal {
   claim succeeds == rulebook.allows(old self, old event, origin)
-  claim if succeeds { @phase == rulebook.phase_after(old self, old event) }
-  claim if succeeds { rulebook.positions_follow(old self, old event, self) }
-  claim if succeeds { rulebook.totals_follow(old self, old event, self) }
-  claim if succeeds { rulebook.lots_follow(old self, old event, self) }
-  claim if succeeds { rulebook.holders_follow(old self, old event, self) }
-  claim if succeeds { rulebook.expiry_follows(old self, old event, self) }
-  claim if succeeds {
-    every id: Name { rulebook.notice_follows(old self, old event, self, id) }
-  }
+  claim if succeeds { rulebook.follows(old self, old event, self) }
 
   match take event {
     :open(positions) => @open(positions)
@@ -228,9 +220,6 @@ fn Day.is_cancelled(self, id: Name) -> Bool { @ending_of(id) is some(:cancelled(
 fn Day.open(edit self, take positions: Positions) {
   claim succeeds == rulebook.allows_in_journal(old self, :open(old positions))
   claim if succeeds { rulebook.follows(old self, :open(old positions), self) }
-  claim if succeeds {
-    every series: Name { @books.get(series)?.shorts == (old positions).get(series) }
-  }
 
   if @phase is not :not_open { fail Refusal.already_open }
   var books = Map<Name, Book>()
@@ -242,7 +231,6 @@ fn Day.open(edit self, take positions: Positions) {
 fn Day.record(edit self, take notice: Notice) {
   claim succeeds == rulebook.allows_in_journal(old self, :record(old notice))
   claim if succeeds { rulebook.follows(old self, :record(old notice), self) }
-  claim if succeeds { @entries.get(old notice.id)?.notice == old notice }
 
   @check_before_cutoff()
   @enter(notice)
@@ -305,6 +293,14 @@ fn Day.amend(edit self, id: Name, contracts: Contracts, origin: Origin) {
   if edit @holders is some(holders) { holders.amend(entry.notice, contracts) }
   book.amend(id, contracts)
   entry.notice.contracts = contracts
+  spec was = (old @entries)[id].notice
+  prove every series, now in @books {
+    (old @books).get(series) is some(had)
+      and now.remaining
+        == had.remaining - if series == was.series { contracts - was.contracts } else { 0 }
+  }
+
+  prove every other: Name { @is_pending(other) == (old self).is_pending(other) }
   proof one_size_changes(old @entries, @entries, old @books, @books, id)
 }
 
@@ -372,7 +368,6 @@ fn Day.cut_off(edit self) {
 fn Day.close(edit self) {
   claim succeeds == rulebook.allows_in_journal(old self, :close)
   claim if succeeds { rulebook.follows(old self, :close, self) }
-  claim if succeeds { @phase is :closed }
 
   @check_under_way()
   if @undrawn is not none { fail Refusal.must_draw_first }

@@ -70,15 +70,7 @@ pub fn Change.apply(edit self, take event: Event) fails Refusal {
   }
 
   // The day changes by the event that's to be saved, and by nothing else.
-  claim if succeeds and not was_done {
-    @day.phase == rulebook.phase_after(old @day, old event)
-      and rulebook.positions_follow(old @day, old event, @day)
-      and rulebook.totals_follow(old @day, old event, @day)
-      and rulebook.lots_follow(old @day, old event, @day)
-      and rulebook.holders_follow(old @day, old event, @day)
-      and rulebook.expiry_follows(old @day, old event, @day)
-      and every id: Name { rulebook.notice_follows(old @day, old event, @day, id) }
-  }
+  claim if succeeds and not was_done { rulebook.follows(old @day, old event, @day) }
 
   if @day.is_repeat(event) { return }
   @day.apply(copy event, :command)
