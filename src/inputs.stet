@@ -42,7 +42,8 @@ pub fn read_text(path: Path?) -> Text {
   contents.into_text() else fail BadInput { message: "the input isn't UTF-8" }
 }
 
-pub fn parse_positions(text: Str) -> Positions {
+// Each of these takes its text, so that a large input is freed before the day is replayed.
+pub fn parse_positions(take text: Text) -> Positions {
   var positions: Positions = Map()
   for (line, row) in parse_rows<PositionRow>(text) {
     add_position(edit positions, line, row.series, row.account, row.contracts)
@@ -56,7 +57,7 @@ pub fn parse_positions(text: Str) -> Positions {
   positions
 }
 
-pub fn parse_longs(text: Str) -> Longs {
+pub fn parse_longs(take text: Text) -> Longs {
   var longs: Longs = Map()
   for (line, row) in parse_rows<LongRow>(text) {
     add_position(edit longs, line, row.series, row.holder, row.contracts)
@@ -84,13 +85,13 @@ fn add_position<T: Plain>(
   listed[owner] = contracts
 }
 
-pub fn parse_notices(text: Str) -> List<Notice> {
+pub fn parse_notices(take text: Text) -> List<Notice> {
   parse_rows<NoticeRow>(text).map(((_, row)) => {
     Notice { id: row.notice, series: row.series, holder: row.holder, contracts: row.contracts }
   })
 }
 
-pub fn parse_quotes(text: Str) -> Quotes {
+pub fn parse_quotes(take text: Text) -> Quotes {
   var quotes: Quotes = Map()
   for (line, row) in parse_rows<QuoteRow>(text) {
     if quotes.has(row.series) {

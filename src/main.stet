@@ -3,7 +3,7 @@ import cli
 import error
 import io
 import system
-import rules/day { Event }
+import rules/day { Day, Event }
 import rules/lot
 import rules/terms { Contracts, Held, Name, Notice, Refusal }
 import store/journal
@@ -42,70 +42,73 @@ Ledger is cli.Cli { folder as "DAY", command as "COMMAND" }
 
 data Outcome { output: Text, exit_code: u8 = 0 }
 
+// Only the commands that change the day wait their turn in the queue.
 fn run(folder: Path, command: Command) -> Outcome {
   output = match command {
-    :open(file) => {
-      (place, positions) = read_and_join(folder, file.path(), inputs.parse_positions)
-      day = journal.create(place, (edit change) => change.apply(:open(positions)))
-      "opened the day with {day.books.size} series\n"
-    }
-    :longs(file) => {
-      (place, longs) = read_and_join(folder, file.path(), inputs.parse_longs)
-      confirmation = "loaded long positions in {longs.size} series"
-      submit(place, :load_longs(longs), confirmation)
-    }
-    :record(id, series, holder, contracts) =>
-      submit(queue.join(folder), :record(Notice { id, series, holder, contracts }), "recorded {id}")
-    :record_all(file) => {
-      (place, notices) = read_and_join(folder, file.path(), inputs.parse_notices)
-      return record_all(place, notices)
-    }
-    :amend(id, contracts) =>
-      submit(queue.join(folder), :amend(id, contracts), "amended {id} to {contracts}")
-    :decline(series, holder, contracts) => {
-      confirmation = "{holder} declines {contracts} in {series}"
-      submit(queue.join(folder), :decline(series, holder, contracts), confirmation)
-    }
-    :withdraw(id) => submit(queue.join(folder), :cancel(id, :holder), "cancelled {id}")
-    :cancel(id) => submit(queue.join(folder), :cancel(id, :desk), "cancelled {id}")
-    :publish(seed) => {
-      day = journal.update(queue.join(folder), (edit change) => change.apply(:publish(seed)))
-      "published lot {day.seeds.size} with seed {seed}\n"
-    }
-    :draw(number) => draw(queue.join(folder), number)
-    :cutoff => submit(queue.join(folder), :cut_off, "the cutoff has passed")
-    :expire(file) => {
-      (place, quotes) = read_and_join(folder, file.path(), inputs.parse_quotes)
-      day = journal.update(place, (edit change) => change.apply(:expire(quotes)))
-      reports.automatic_notices(day)
-    }
-    :close => submit(queue.join(folder), :close, "the day is closed")
     :verify => return verify(folder)
     :status => reports.status(journal.load(folder))
     :assignments(filter) => reports.assignments(journal.load(folder), filter)
     :notices => reports.notices(journal.load(folder))
     :series => reports.series(journal.load(folder))
     :holders => reports.holders(journal.load(folder))
+    else => return change_in_turn(folder, command)
   }
 
   Outcome { output }
 }
 
 // A command joins the queue once it has read its input, so that a slow pipe holds up nobody, but
-// before it parses that, so that a large file isn't overtaken.
-fn read_and_join<T: Owned>(
-  folder: Path,
-  file: Path?,
-  parse: fn(Str) -> T fails inputs.BadInput,
-) -> (Place, T) {
-  text = inputs.read_text(file)
+// before it parses that, so that a large file isn't overtaken. The journal then waits for its turn.
+fn change_in_turn(folder: Path, command: Command) -> Outcome {
+  input = match command {
+    :open(file) | :longs(file) | :record_all(file) | :expire(file) => inputs.read_text(file.path())
+    else => ""
+  }
+
   place = queue.join(folder)
-  (place, parse(text))
+  output = match command {
+    :open(_) => {
+      positions = inputs.parse_positions(input)
+      submit(place, :open(positions), day => "opened the day with {day.books.size} series\n")
+    }
+    :longs(_) => {
+      longs = inputs.parse_longs(input)
+      confirmation = "loaded long positions in {longs.size} series\n"
+      submit(place, :load_longs(longs), _ => confirmation)
+    }
+    :record(id, series, holder, contracts) =>
+      submit(place, :record(Notice { id, series, holder, contracts }), _ => "recorded {id}\n")
+    :record_all(_) => return record_all(place, inputs.parse_notices(input))
+    :amend(id, contracts) =>
+      submit(place, :amend(id, contracts), _ => "amended {id} to {contracts}\n")
+    :decline(series, holder, contracts) => {
+      confirmation = "{holder} declines {contracts} in {series}\n"
+      submit(place, :decline(series, holder, contracts), _ => confirmation)
+    }
+    :withdraw(id) => submit(place, :cancel(id, :holder), _ => "cancelled {id}\n")
+    :cancel(id) => submit(place, :cancel(id, :desk), _ => "cancelled {id}\n")
+    :publish(seed) =>
+      submit(place, :publish(seed), day => "published lot {day.seeds.size} with seed {seed}\n")
+    :draw(number) => draw(place, number)
+    :cutoff => submit(place, :cut_off, _ => "the cutoff has passed\n")
+    :expire(_) => submit(place, :expire(inputs.parse_quotes(input)), reports.automatic_notices)
+    :close => submit(place, :close, _ => "the day is closed\n")
+    :verify | :status | :assignments(_) | :notices | :series | :holders =>
+      panic("`run` answers the commands that change nothing")
+  }
+
+  Outcome { output }
 }
 
-fn submit(take place: Place, event: Event, confirmation: Str) -> Text {
-  _ = journal.update(place, (edit change) => change.apply(event))
-  "{confirmation}\n"
+// Saves a change of one event, and returns what `confirm` says of the resulting day.
+fn submit(take place: Place, event: Event, confirm: fn(Day) -> Text) -> Text {
+  day = if event is :open(_) {
+    journal.create(place, (edit change) => change.apply(event))
+  } else {
+    journal.update(place, (edit change) => change.apply(event))
+  }
+
+  confirm(day)
 }
 
 // Each notice is judged in turn, as `record` would judge it, and those that pass are saved
