@@ -2,32 +2,21 @@
 """Runs a large day through $PROGRAM, with real kills and races, and checks the lists it prints."""
 import csv
 import io
-import os
 import random
-import subprocess
-import time
 from collections import Counter
 
+from ledger import run, run_and_kill, start
+
 SERIES, ACCOUNTS_PER_SERIES, LOTS, NOTICES_PER_LOT = 20_000, 10, 4, 25_000
-LEDGER = [os.environ["PROGRAM"], "day"]
 rng = random.Random(1)
 
 
-def run(*args, rows=None, exit_code=0):
-    text = "".join(",".join(map(str, row)) + "\n" for row in rows or [])
-    started = time.monotonic()
-    done = subprocess.run(LEDGER + list(args), input=text, capture_output=True, text=True)
-    assert done.returncode == exit_code, (args, done.returncode, done.stderr)
-    print(f"{time.monotonic() - started:6.2f} s  {' '.join(args)}")
-    return done.stdout
+def to_csv(rows):
+    return "".join(",".join(map(str, row)) + "\n" for row in rows)
 
 
 def table(text):
     return list(csv.DictReader(io.StringIO(text)))
-
-
-def start(*args):
-    return subprocess.Popen(LEDGER + list(args), stdout=subprocess.DEVNULL, stderr=subprocess.DEVNULL)
 
 
 shorts = {
@@ -36,7 +25,8 @@ shorts = {
     for account in rng.sample(range(5_000), ACCOUNTS_PER_SERIES)
 }
 shorts["SCARCE", "A0"] = 5
-run("open", "-", rows=[("series", "account", "contracts")] + [(*k, n) for k, n in shorts.items()])
+positions = [("series", "account", "contracts")] + [(*k, n) for k, n in shorts.items()]
+run("open", "-", text=to_csv(positions))
 remaining = Counter()
 for (series, _), short in shorts.items():
     remaining[series] += short
@@ -60,8 +50,8 @@ for lot in range(1, LOTS + 1):
             remaining[series] -= contracts
             exercised[name] = (series, contracts)
 
-    header = [("notice", "series", "holder", "contracts")]
-    receipts = run("record-all", "-", rows=header + notices, exit_code=int("refused" in results))
+    text = to_csv([("notice", "series", "holder", "contracts")] + notices)
+    receipts = run("record-all", "-", text=text, exit_code=int("refused" in results))
     assert [row["result"] for row in table(receipts)] == results
 
     run("publish", f"seed {lot}")
@@ -69,10 +59,7 @@ for lot in range(1, LOTS + 1):
     remaining[series] += contracts
     run("withdraw", withdrawn)
 
-    victim = start("draw", str(lot))
-    time.sleep(0.1 * lot)
-    victim.kill()
-    victim.wait()
+    run_and_kill(0.1 * lot, "draw", str(lot))
     drawn += table(run("draw", str(lot)))
 
 run("cutoff")

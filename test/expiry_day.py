@@ -3,33 +3,20 @@
 import csv
 import io
 import itertools
-import os
 import random
-import subprocess
 import sys
-import time
 from collections import Counter
 from decimal import Decimal
 
+from ledger import run, run_and_kill
+
 SERIES = int(sys.argv[1]) if len(sys.argv) > 1 else 20_000  # Pass more to time a larger day.
 HOLDERS_PER_SERIES = 10
-LEDGER = [os.environ["PROGRAM"], "day"]
 rng = random.Random(1)
 
 
-def run(*args):
-    started = time.monotonic()
-    done = subprocess.run(LEDGER + list(args), capture_output=True, encoding="utf-8")
-    assert done.returncode == 0, (args, done.returncode, done.stderr)
-    print(f"{time.monotonic() - started:6.2f} s  {args[0]}")
-    return list(csv.reader(io.StringIO(done.stdout)))[1:]
-
-
-def run_and_kill(delay, *args):
-    victim = subprocess.Popen(LEDGER + list(args), stdout=subprocess.DEVNULL)
-    time.sleep(delay)
-    victim.kill()
-    victim.wait()
+def rows_of(*args):
+    return list(csv.reader(io.StringIO(run(*args))))[1:]
 
 
 def save(name, header, rows):
@@ -56,7 +43,7 @@ notices = [(f"auto-{3 * at + 1}", *position, exercised[position]) for at, positi
 run("record-all", save("notices.csv", "notice,series,holder,contracts", notices))
 
 # An amendment that's killed leaves the old size or the new one, and the other notices as they were.
-listed = run("notices")
+listed = rows_of("notices")
 amendable = [at for at, position in enumerate(early) if longs[position] > 1]
 for at, delay in zip(amendable, [0.1, 0.15, 0.2]):
     position, old_row = early[at], listed[at]
@@ -64,11 +51,11 @@ for at, delay in zip(amendable, [0.1, 0.15, 0.2]):
     new_row = [old_row[0], *position, str(exercised[position]), "waiting"]
     run_and_kill(delay, "amend", new_row[0], new_row[3])
     amended = listed[:at] + [new_row] + listed[at + 1 :]
-    assert run("notices") in (listed, amended)
+    assert rows_of("notices") in (listed, amended)
     run("amend", new_row[0], new_row[3])
     listed = amended
 
-assert run("notices") == listed
+assert rows_of("notices") == listed
 
 declined = Counter({position: rng.randint(1, longs[position]) for position in early[:3]})
 for position, contracts in declined.items():
@@ -99,17 +86,17 @@ for position in in_order:
 save("prices.csv", "series,type,strike,price", prices)
 for delay in [0.1, 0.2, 0.3]:
     run_and_kill(delay, "expire", "prices.csv")
-    assert run("notices")[len(notices) :] in ([], automatic)
+    assert rows_of("notices")[len(notices) :] in ([], automatic)
 
-assert run("expire", "prices.csv") == automatic
-assert run("holders") == [
+assert rows_of("expire", "prices.csv") == automatic
+assert rows_of("holders") == [
     [*position, str(longs[position]), str(exercised[position]), str(declined[position])]
     for position in in_order
 ]
 
 run("publish", "the seed")
-assert sum(int(row[-1]) for row in run("draw", "1")) == sum(exercised.values())
+assert sum(int(row[-1]) for row in rows_of("draw", "1")) == sum(exercised.values())
 run("close")
 run("verify")
-assert run("expire", "prices.csv") == [[*row[:-1], "assigned in lot 1"] for row in automatic]
+assert rows_of("expire", "prices.csv") == [[*row[:-1], "assigned in lot 1"] for row in automatic]
 print(f"{len(longs)} long positions, {len(automatic)} automatic notices")

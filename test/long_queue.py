@@ -8,21 +8,10 @@ import sys
 import time
 from pathlib import Path
 
+from ledger import run, start
+
 WAITERS = int(sys.argv[1]) if len(sys.argv) > 1 else 200  # Pass more to time a longer queue.
-LEDGER = [os.environ["PROGRAM"], "day"]
 rng = random.Random(1)
-started = []
-
-
-def run(*args, text=""):
-    done = subprocess.run(LEDGER + list(args), input=text, capture_output=True, text=True, timeout=60)
-    assert done.returncode == 0, (args, done.returncode, done.stderr)
-    return done.stdout
-
-
-def start(*args, stdin=subprocess.DEVNULL):
-    started.append(subprocess.Popen(LEDGER + list(args), stdin=stdin, stdout=subprocess.DEVNULL))
-    return started[-1]
 
 
 def has_a_lock(process):
@@ -41,32 +30,28 @@ def join(*args):
     return process
 
 
-run("open", "-", text=f"series,account,contracts\nS,A,{WAITERS}\n")
+run("open", "-", text=f"series,account,contracts\nS,A,{WAITERS}\n", timeout=60)
 files = sorted(os.listdir("day"))
 
 # This is the lock that a long draw holds, in this release or an earlier one.
 folder = os.open("day", os.O_RDONLY)
 fcntl.flock(folder, fcntl.LOCK_EX)
-try:
-    stalled = start("record-all", "-", stdin=subprocess.PIPE)
-    readers = [start("status"), start("verify")]
-    waiting = {}
-    for n in range(WAITERS):
-        waiting[f"N{n}"] = join("record", f"N{n}", "S", "H", "1")
-        if n % 4 == 0:
-            waiting.pop(rng.choice(list(waiting))).kill()
+stalled = start("record-all", "-", stdin=subprocess.PIPE)
+readers = [start("status"), start("verify")]
+waiting = {}
+for n in range(WAITERS):
+    waiting[f"N{n}"] = join("record", f"N{n}", "S", "H", "1")
+    if n % 4 == 0:
+        waiting.pop(rng.choice(list(waiting))).kill()
 
-    cutoff, late = join("cutoff"), join("record", "late", "S", "H", "1")
-    os.close(folder)
-    released = time.monotonic()
-    assert late.wait(timeout=300) == 1
-    print(f"{time.monotonic() - released:.2f} s to serve {len(waiting)} notices")
-    assert all(process.wait(timeout=60) == 0 for process in [*waiting.values(), cutoff, *readers])
-    assert stalled.poll() is None
-finally:
-    for process in started:
-        process.kill()
-        process.wait()
+cutoff, late = join("cutoff"), join("record", "late", "S", "H", "1")
+os.close(folder)
+released = time.monotonic()
+assert late.wait(timeout=300) == 1
+print(f"{time.monotonic() - released:.2f} s to serve {len(waiting)} notices")
+assert all(process.wait(timeout=60) == 0 for process in [*waiting.values(), cutoff, *readers])
+assert stalled.poll() is None
 
-assert [row.split(",")[0] for row in run("notices").splitlines()[1:]] == list(waiting)
+listed = run("notices", timeout=60).splitlines()[1:]
+assert [row.split(",")[0] for row in listed] == list(waiting)
 assert sorted(os.listdir("day")) == files

@@ -1,5 +1,5 @@
 #!/bin/sh
-# Runs a day through the built program, $PROGRAM, in an empty folder.
+# Runs a small day through $PROGRAM, with a closed output, and checks who can read its journal.
 set -eu
 
 printf 'series,account,contracts\nCALL,A,60\nCALL,B,40\n' | "$PROGRAM" day open -
