@@ -28,7 +28,6 @@ These are the ones that neither SPEC.md nor README.md gives.
 - For `assignments`, an account is known if any series lists it, even with a position of 0. Without `--lot`, the list has the lots that are drawn so far, even while another waits for its draw.
 
 ### Expiry
-- Expiry goes by the notices as they stand when it runs. So a notice that was withdrawn or cancelled before then is exercised again, unless it's declined, and one that's cancelled afterwards isn't.
 - A series that the expiry file leaves out isn't exercised. An expiry that makes no notice still counts as the day's one.
 - Automatic notices are recorded by series and then holder, in the order of their UTF-8 bytes, as `auto-1`, `auto-2` and so on. They skip any id that the day has used, even for a cancelled notice.
 
@@ -55,4 +54,4 @@ These are the ones that neither SPEC.md nor README.md gives.
 - Only a torn last write, which was never reported, is dropped from a journal without an error.
 - The file `started` counts a day's changes, and it's an error for it to be missing or unreadable. So back up and restore a day's whole folder, while no command is running. To carry on from what's left of a journal instead, write `{"changes":1}` in that file. A day from an earlier release counts only its opening, until a command other than `verify` succeeds on it.
 - Every command but `verify` needs to write to the folder, since it may have to recover from a crash. The journal's files are private to the user who opened the day.
-- A release that can't open a day, since it's from before `amend` or `longs`, exits with 3.
+- An earlier release exits with 3 on a day that it can't open.
