@@ -116,7 +116,7 @@ And `holders` then prints:
 - **`decline`** keeps that many of a holder's contracts from being exercised automatically. It comes before the cutoff and replaces their earlier instruction, so 0 clears it. It never blocks their own notices.
 - **`expire`** comes after the cutoff, with a row for each series that expires today. The type is `call` or `put`, and the price is the underlying's close. A strike or a price has one to nine digits, then optionally a point and one to four more. A call is in the money if the price is at least 0.01 above its strike, and a put if it's at least 0.01 below. In those series, each holder gets one notice for what they've neither exercised nor declined. It waits for the next lot like any other, and the desk may cancel it.
 
-**Expiry exercises what was withdrawn, cancelled or amended away before it, unless it's declined.** So a holder who wants fewer contracts exercised has to decline the rest too. That includes a notice which the desk cancels between the cutoff and `expire`, when it's too late to decline. The desk can then cancel the automatic notice, which isn't made again.
+**Expiry exercises what was withdrawn, cancelled or amended away before it, unless it's declined.** So a holder who wants fewer contracts exercised has to decline the rest too. A notice that the desk cancels between the cutoff and `expire` is exercised again as well, and by then it's too late to decline. The desk can cancel the automatic notice instead, which isn't made a second time.
 
 **Check that both files are whole and right before you run them,** since a day takes only one set of longs and expires only once. A wrong automatic notice can be cancelled, but one that's missing can't be added. `close` doesn't ask whether the day should have expired, and is final too.
 
